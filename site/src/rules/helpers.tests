@@ -1,3 +1,4 @@
+import ./duck { Duck }
 import ./routine { Move }
 
 // Reads a routine from its moves' initials, such as "bbws".
@@ -9,3 +10,5 @@ pub fn moves(initials: Str) -> List<Move> {
     else => panic("there's no such move")
   })
 }
+
+pub fn dancer(id: Size, initials: Str) -> Duck { Duck { id, routine: moves(initials) } }
