@@ -1,0 +1,106 @@
+// Who lives in each pond, which ponds that links, and when the ring is complete.
+import json { Json }
+import ./duck { Duck, Temperament, will_pair }
+import ./place { Place }
+
+pub const capacity = 5
+
+pub data Pair { first: Duck, second: Duck }
+pub Pair is Json
+
+pub fn Pair.differences(self) -> Int { @first.differences(@second) }
+
+// How a pond gets on with the next one, and the closest pair that the two hold.
+pub type Link = unsettled | linked(Pair) | parted(Pair)
+
+pub fn Link.closest(self) -> Pair? {
+  match self {
+    :unsettled => none
+    :linked(pair) | :parted(pair) => pair
+  }
+}
+
+// A pond's ducks are in the order that they came, with the eldest first.
+pub type Ring { ponds: List<List<Duck>> }
+  claim @ponds.size == Place.all.size
+  claim every pond in @ponds { pond.size <= capacity }
+
+pub Ring is Json
+
+pub fn Ring.new() -> Ring { Ring { ponds: List.filled(Place.all.size, List<Duck>()) } }
+
+pub fn Ring.ducks(self, place: Place) -> [Duck] { @ponds[Int(place)] }
+
+// The eldest ducks, who'd fly off to make room for this many newcomers.
+pub fn Ring.displaced(self, place: Place, newcomers: Int) -> [Duck] {
+  require newcomers <= capacity
+
+  ducks = @ducks(place)
+  ducks[..max(0, ducks.size + newcomers - capacity)]
+}
+
+pub fn Ring.admit(edit self, place: Place, newcomers: [Duck]) {
+  require newcomers.size <= capacity
+  claim old @displaced(place, newcomers.size) + @ducks(place) == old @ducks(place) + newcomers
+  claim every other: Place { other == place or @ducks(other) == (old self).ducks(other) }
+
+  // A pond never dwindles, so one that's settled stays settled.
+  claim @ducks(place).size >= old @ducks(place).size
+
+  leaving = @displaced(place, newcomers.size).size
+  @ponds[Int(place)] = @ducks(place)[leaving..] + newcomers
+}
+
+// The two ducks, one from each group, whose routines differ least.
+pub fn closest_pair(these: [Duck], those: [Duck]) -> Pair? {
+  claim (result is none) == (these.is_empty() or those.is_empty())
+  claim if result is some(pair) {
+    these.has(pair.first) and those.has(pair.second) and is_closest(pair, these, those)
+  }
+
+  first = try these.first()
+  best = Pair { first, second: try nearest(first, those) }
+  rival = closest_pair(these[1..], those) else return best
+  if rival.differences() < best.differences() { rival } else { best }
+}
+
+spec fn is_closest(pair: Pair, these: [Duck], those: [Duck]) -> Bool {
+  every first in these {
+    every second in those { pair.differences() <= first.differences(second) }
+  }
+}
+
+fn nearest(suitor: Duck, others: [Duck]) -> Duck? {
+  claim (result is none) == others.is_empty()
+  claim if result is some(found) {
+    others.has(found)
+      and every other in others { suitor.differences(found) <= suitor.differences(other) }
+  }
+
+  others.min_by(other => suitor.differences(other))
+}
+
+pub spec fn hold_willing_pair(these: [Duck], those: [Duck], temperament: Temperament) -> Bool {
+  any first in these {
+    any second in those { will_pair(first, second, temperament) }
+  }
+}
+
+// The link from a pond to the next one.
+pub fn Ring.link(self, place: Place, temperament: Temperament) -> Link {
+  claim (result is :linked(_))
+    == hold_willing_pair(@ducks(place), @ducks(place.next()), temperament)
+  claim (result is :unsettled) == (@ducks(place).is_empty() or @ducks(place.next()).is_empty())
+
+  pair = closest_pair(@ducks(place), @ducks(place.next())) else return :unsettled
+  if will_pair(pair.first, pair.second, temperament) { :linked(pair) } else { :parted(pair) }
+}
+
+// The goal is an unbroken chain of willing neighbors, whose two ends hold no willing pair.
+pub fn Ring.is_complete(self, temperament: Temperament) -> Bool {
+  claim result == every place: Place {
+    hold_willing_pair(@ducks(place), @ducks(place.next()), temperament) == (place != :east_end)
+  }
+
+  Place.all.all(place => (@link(place, temperament) is :linked(_)) == (place != :east_end))
+}
