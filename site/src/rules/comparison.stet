@@ -36,7 +36,7 @@ pub spec fn lines_up(beats: [Beat], first: [Move], second: [Move]) -> Bool {
 
 // The textbook edit distance, between the first i moves of one routine and the first j of another.
 spec fn edits(first: [Move], second: [Move], i: Int, j: Int) -> Int {
-  claim result >= 0
+  claim 0 <= result <= max(i, 0) + max(j, 0)
   decreases max(i, 0) + max(j, 0)
 
   if i <= 0 { return max(j, 0) }

@@ -41,6 +41,8 @@ fn other_move(move: Move, edit rng: Rng) -> Move {
 const slips_by_duckling = [0, 0, 1, 1, 2]
 
 pub fn clutch(first: Routine, second: Routine, edit rng: Rng) -> List<Routine> {
+  claim result.size == slips_by_duckling.size
+
   var routines = List<Routine>()
   for slips in slips_by_duckling {
     var inherited = blend(first, second, edit rng)

@@ -1,0 +1,19 @@
+// A courtship that has taken place, as the notebook keeps it.
+import json { Json }
+import ./duck { Duck, Temperament, will_pair }
+import ./place { Place }
+import ./ring { Pair }
+
+// The first duck of the pair came from `from`, and courted the second at `to`. They're the same
+// pond unless it was a visitor. A pair that refused each other has no ducklings.
+pub data Encounter { season: Int, from: Place, to: Place, pair: Pair, ducklings: List<Duck> }
+pub Encounter is Json
+
+pub fn Encounter.is_refusal(self) -> Bool { @ducklings.is_empty() }
+
+pub fn Encounter.is_visit(self) -> Bool { @from != @to }
+
+// Whether it went as the pairing rule says that it must.
+pub fn Encounter.is_fair(self, temperament: Temperament) -> Bool {
+  @is_refusal() == not will_pair(@pair.first, @pair.second, temperament)
+}

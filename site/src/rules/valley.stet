@@ -1,0 +1,137 @@
+// One game. Each season the player pairs two ducks, and settles a brood from their clutch.
+import json { Json }
+import random { Rng }
+import ./duck { Duck, Temperament, will_pair }
+import ./encounter { Encounter }
+import ./heredity
+import ./place { Place }
+import ./ring { Pair, Ring }
+import ./routine { Routine }
+
+// It takes two to found a pond.
+pub const smallest_brood = 2
+pub const largest_brood = 3
+
+pub type Valley {
+  pub readonly seed: u32,
+  pub readonly temperament: Temperament,
+  pub readonly season: Int,
+  pub readonly ring: Ring,
+  // The clutch that's waiting for the player to choose a brood from it.
+  pub readonly nest: Encounter?,
+  pub readonly notebook: List<Encounter>,
+  // How many seasons it took to complete the ring for the first time.
+  pub readonly completed_in: Int?,
+  hatched: Size,
+}
+  // Ducks have had ducklings exactly when the pairing rule allowed it.
+  claim every entry in @notebook { entry.is_fair(@temperament) }
+  claim if @nest is some(nest) { will_pair(nest.pair.first, nest.pair.second, @temperament) }
+
+pub Valley is Json
+
+pub fn Valley.new(seed: u32, temperament: Temperament) -> Valley {
+  var rng = random.new(seed), ponds = Ring()
+  founders = numbered(heredity.founders(edit rng), 0)
+  ponds.admit(:home, founders)
+  Valley {
+    seed,
+    temperament,
+    season: 1,
+    ring: ponds,
+    nest: none,
+    notebook: [],
+    completed_in: none,
+    hatched: founders.size,
+  }
+}
+
+fn numbered(routines: [Routine], first_id: Size) -> List<Duck> {
+  List.filled_by(routines.size, at => Duck { id: first_id + at, routine: routines[at] })
+}
+
+// Chance follows from the seed, so reloading the page can't change how anything turns out.
+fn Valley.luck(self) -> Rng { random.stream(@seed, @hatched + @season) }
+
+// Whether the later notebook still has all of the earlier one.
+spec fn keeps(later: [Encounter], earlier: [Encounter]) -> Bool {
+  later.size >= earlier.size and later[..earlier.size] == earlier
+}
+
+pub fn Valley.can_court(self, place: Place, pair: Pair) -> Bool {
+  residents = @ring.ducks(place)
+  @nest is none
+    and pair.first != pair.second
+    and residents.has(pair.first)
+    and residents.has(pair.second)
+}
+
+// Introduces two ducks of one pond, who nest if they're willing. A refusal costs no time.
+pub fn Valley.court(edit self, place: Place, pair: Pair) {
+  spec is_willing = will_pair(pair.first, pair.second, old @temperament)
+  claim if old @can_court(place, pair) {
+    (@nest is not none) == is_willing and any entry in @notebook { entry.pair == pair }
+  } else {
+    identical(self, old self)
+  }
+
+  claim keeps(@notebook, old @notebook) and @ring == old @ring and @season == old @season
+
+  if not @can_court(place, pair) { return }
+  var entry = Encounter { season: @season, from: place, to: place, pair, ducklings: [] }
+  if will_pair(pair.first, pair.second, @temperament) {
+    var rng = @luck()
+    routines = heredity.clutch(pair.first.routine, pair.second.routine, edit rng)
+    entry.ducklings = numbered(routines, @hatched)
+    @hatched += routines.size
+    @nest = entry
+  }
+
+  if not @notebook.has(entry) { @notebook.push(entry) }
+}
+
+// The nest's ducklings that have these ids.
+pub fn Valley.brood(self, ids: [Size]) -> List<Duck> {
+  nest = @nest else return []
+  nest.ducklings.filter(duckling => ids.has(duckling.id))
+}
+
+pub fn Valley.can_settle(self, ids: [Size], place: Place) -> Bool {
+  nest = @nest else return false
+  nest.to.can_send_to(place) and smallest_brood <= @brood(ids).size <= largest_brood
+}
+
+// Moves the chosen ducklings into a pond, lets the rest fly away, and ends the season.
+pub fn Valley.settle(edit self, ids: [Size], place: Place) {
+  claim if old @can_settle(ids, place) {
+    @nest is none and @season == old @season + 1
+  } else {
+    identical(self, old self)
+  }
+
+  claim keeps(@notebook, old @notebook)
+
+  if not @can_settle(ids, place) { return }
+  @ring.admit(place, @brood(ids))
+  @end_season()
+}
+
+// Lets the whole clutch fly away. That still takes the season, so a second try isn't free.
+pub fn Valley.release(edit self) {
+  claim @nest is none and keeps(@notebook, old @notebook)
+
+  if @nest is not none { @end_season() }
+}
+
+fn Valley.end_season(edit self) {
+  claim @nest is none and @season == old @season + 1 and keeps(@notebook, old @notebook)
+  claim if old @completed_in is none {
+    @completed_in == if @ring.is_complete(@temperament) { some(old @season) } else { none }
+  } else {
+    @completed_in == old @completed_in
+  }
+
+  @nest = none
+  if @completed_in is none and @ring.is_complete(@temperament) { @completed_in = @season }
+  @season += 1
+}
