@@ -7,6 +7,7 @@ import ./heredity
 import ./place { Place }
 import ./ring { Pair, Ring }
 import ./routine { Routine }
+import ./visitors { Visit }
 
 // It takes two to found a pond.
 pub const smallest_brood = 2
@@ -132,6 +133,29 @@ fn Valley.end_season(edit self) {
   }
 
   @nest = none
+  var rng = @luck()
+  for visit in visitors.plan(@ring, edit rng) { @receive(visit, edit rng) }
   if @completed_in is none and @ring.is_complete(@temperament) { @completed_in = @season }
   @season += 1
+}
+
+// A visitor that's accepted leaves one duckling behind, which is a plain blend of the two families.
+fn Valley.receive(edit self, visit: Visit, edit rng: Rng) {
+  // Every visit is noted, so no refusal is lost.
+  claim @notebook.last()?.pair == visit.pair and keeps(@notebook, old @notebook)
+
+  Visit { from, to, pair } = visit
+  var ducklings = List<Duck>()
+  if will_pair(pair.first, pair.second, @temperament) {
+    routine = heredity.blend(pair.first.routine, pair.second.routine, edit rng)
+    ducklings.push(Duck { id: @hatched, routine })
+    @hatched += 1
+    @ring.admit(to, ducklings)
+  }
+
+  @notebook.push(Encounter { season: @season, from, to, pair, ducklings })
+}
+
+pub fn Valley.last_visits(self) -> List<Encounter> {
+  @notebook.filter(entry => entry.is_visit() and entry.season == @season - 1)
 }

@@ -59,3 +59,36 @@ test "letting a clutch go takes one season" {
   game.release()
   expect game.season == 2 and ids_at(game, :home) == [0, 1]
 }
+
+// Lets a season go by in which nobody is moved. Home has to hold just one pair.
+fn after_idle_season(ponds: [Str], seed: u32) -> Valley {
+  var game = valley_of(ponds, seed: seed)
+  [first, second] = copy game.ring.ducks(:home) else panic("home needs two ducks")
+  game.court(:home, Pair { first, second })
+  game.release()
+  game
+}
+
+test "a welcome visitor leaves a blended duckling in the pond that it visits" (seed: u32) {
+  game = after_idle_season(["", "", "", "bbbb bbbb", "bbss"], seed)
+  [visit] = game.last_visits() else panic("two ponds exchange one visitor")
+  [duckling] = visit.ducklings else panic("a visitor leaves one duckling")
+  expect game.ring.ducks(visit.to).last() == duckling
+  expect game.ring.ducks(visit.from).has(visit.pair.first)
+  expect duckling.differences(dancer(0, "bbbb")) + duckling.differences(dancer(2, "bbss")) == 2
+}
+
+test "the two ends visit each other, and a refused visitor changes nothing" (seed: u32) {
+  ponds = ["bbbb", "", "", "wwww wwww", "", "", "bsss"]
+  game = after_idle_season(ponds, seed)
+  expect game.last_visits().map(visit => visit.is_refusal()) == [true]
+  expect game.ring == ring_of(ponds)
+}
+
+test "three visitors fly in a full valley, and never crowd out a new brood" (seed: u32) {
+  var game = valley_of(["bbbb bbbb bbbb bbbb bbbb"; 7], seed: seed)
+  game.court(:west_end, Pair { first: dancer(0, "bbbb"), second: dancer(1, "bbbb") })
+  game.settle([100, 101, 102], :reed_marsh)
+  expect game.last_visits().size == 3
+  expect [100, 101, 102].all(id => ids_at(game, :reed_marsh).has(id))
+}
