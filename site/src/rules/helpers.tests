@@ -1,6 +1,8 @@
+import ./advice { advise, distance_to, far_tip }
 import ./duck { Duck }
 import ./place { Place }
-import ./ring { Ring }
+import ./ring { Pair, Ring }
+import ./valley { Valley }
 import ./routine { Move }
 
 // Reads a routine from its moves' initials, such as "bbws".
@@ -26,4 +28,22 @@ pub fn ring_of(ponds: [Str]) -> Ring {
   }
 
   filled
+}
+
+// Plays a season as advised, choosing the ducks that differ most from the mountain's other side.
+pub fn follow_advice(edit game: Valley) {
+  ponds = copy game.ring
+  (from, to) = advise(ponds, game.temperament, game.season).route() else return
+  parents = ponds.ducks(from).sorted_by(parent => -strangeness(ponds, to, parent))
+  pairs = parents.flat_map(first => parents.map(second => Pair { first, second }))
+  for pair in pairs { game.court(from, pair) }
+
+  nest = copy game.nest else panic("the advice was to nest where no pair will")
+  ranked = nest.ducklings.sorted_by(duckling => -strangeness(ponds, to, duckling))
+  game.settle(ranked[..3].map(duckling => duckling.id), to)
+}
+
+fn strangeness(ponds: Ring, destination: Place, candidate: Duck) -> Int {
+  tip = far_tip(ponds, destination) else return 0
+  distance_to(ponds, tip, candidate) else panic("the far tip has ducks")
 }

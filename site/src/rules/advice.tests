@@ -1,0 +1,40 @@
+import ./helpers { dancer, follow_advice, ring_of }
+import ./valley { Valley }
+
+fn advice_for(ponds: [Str]) -> Advice { advise(ring_of(ponds), :choosy, 1) }
+
+const twins = "bbbb bbbb"
+
+test "the advice is to settle, then to mend, and then to part the ends" {
+  expect advice_for(["", "", twins, twins]) == :settle(:home, :alder_tarn)
+  expect advice_for(["ssss", twins, twins, twins, twins, twins, twins])
+    == :mend(:reed_marsh, :west_end)
+  expect advice_for([twins, twins, twins, twins, twins, "ssss", "ssss"])
+    == :mend(:alder_tarn, :lily_mere)
+  expect advice_for([twins; 7]) == :part_ends(:west_end)
+  expect advice_for(["bbss", twins, twins, twins, twins, twins, "wwbb"]) == :complete
+}
+
+test "a pond with no willing pair is restocked, unless there's none anywhere" {
+  expect advice_for(["", "", "bbbb ssss", twins, twins])
+    == :restock(:home, :willow_pool, :willow_pool)
+  expect advice_for(["", "", "", "bbbb ssss"]) == :stuck
+}
+
+test "ducks are measured against the furthest settled pond on the other side" {
+  ponds = ring_of(["", "ssss sssw", twins, twins])
+  expect far_tip(ponds, :alder_tarn) == :reed_marsh and far_tip(ponds, :west_end) == :home
+  expect far_tip(ponds, :home) is none
+  expect distance_to(ponds, :reed_marsh, dancer(9, "wwww")) == 3
+}
+
+test "following the advice completes the ring" (seed: u32, temperament: Temperament) {
+  var game = Valley(seed, temperament)
+  for _ in 0..200 {
+    if game.completed_in is none { follow_advice(edit game) }
+  }
+
+  expect game.completed_in == game.season - 1 and game.ring.is_complete(temperament)
+  ids = Place.all.flat_map(pond => game.ring.ducks(pond).map(resident => resident.id))
+  expect Set.of(ids).size == ids.size
+}
