@@ -1,5 +1,18 @@
+import ./game
+import ./views/pond_panel { PondPanel }
 import ./views/valley_map { ValleyMap }
 
 view Page() {
-  <main><ValleyMap/></main>
+  <main>
+    <header>
+      <h1>"Ducks Around the Mountain"</h1>
+      <span id="season" class="badge">"Season {game.current.season}"</span>
+    </header>
+    <div class="valley">
+      <ValleyMap/>
+    </div>
+    <aside>
+      <PondPanel/>
+    </aside>
+  </main>
 }

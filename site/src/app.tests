@@ -1,10 +1,49 @@
-import test_tabs { css, open_tab, wait }
+import test_tabs { TestColor, css, wait }
+import ./art/point { at }
+import ./helpers { click_map, map_color, open_game, tiles_in }
+import ./rules/fixtures { valley_of }
 
-test "the map is painted afresh when the window changes size" with test_tabs {
-  tab = open_tab("/")
-  tab.resize(each(500, 1100), 900)
-  wait(100ms)
-  scale = tab.bounding_box(css("#land")).width / 1000.0
-  water = tab.color_at(css("#land"), 500.0 * scale, 168.0 * scale)
-  expect (water.r, water.g, water.b) == (0xa0, 0xd8, 0xe4)
+with test_tabs
+
+// Pip lives in Willow Pool. Mabel, Otto and Wren live at home.
+const two_ponds = ["", "", "bbbbw", "bbbb bbss wsssw"]
+
+test "the map is painted afresh when the window changes size" {
+  tab = open_game(valley_of(two_ponds))
+  tab.resize(516, 900, pixel_ratio: 2.0)
+  wait(500ms)
+  expect tab.attribute(css("#land"), "width") == "1000"
+  expect map_color(tab, "#land", at(500.0, 168.0)) == TestColor { r: 160, g: 216, b: 228, a: 255 }
+}
+
+test "a pond lists its ducks, their routines and how far they are from the other side" {
+  tab = open_game(valley_of(two_ponds))
+  expect tab.texts(css(".duck .name")) == ["Mabel", "Otto", "Wren"]
+  expect tiles_in(tab, "[aria-label=Wren] .tiles") == "wsssw"
+  expect tiles_in(tab, "[aria-label=Otto] .tiles") == "bbss"
+  tab.click("Willow Pool")
+  expect tab.texts(css(".duck")) == ["Pip 1"]
+  expect tab.has_text(css(".yardstick"), "Home Pond")
+  tab.click("Lily Mere")
+  expect tab.has_text(css(".step"), "Nobody lives here yet.")
+}
+
+test "a third duck takes the second one's place, and opening another pond lets both go" {
+  tab = open_game(valley_of(two_ponds))
+  for name in ["Mabel", "Otto", "Wren"] { tab.click(name) }
+  expect tab.texts(css(".duck[aria-pressed=true]")) == ["Mabel", "Wren"]
+  tab.click("Mabel")
+  expect tab.texts(css(".duck[aria-pressed=true]")) == ["Wren"]
+  tab.click("Willow Pool")
+  tab.click("Home Pond")
+  expect tab.count(css(".duck[aria-pressed=true]")) == 0
+}
+
+test "a duck is drawn in its own pond, and can be chosen there" {
+  tab = open_game(valley_of(two_ponds))
+  wait(3s)
+  expect map_color(tab, "#ducks", at(132.0, 252.0)).a == 255
+  expect map_color(tab, "#ducks", at(788.0, 252.0)).a == 0
+  click_map(tab, at(132.0, 252.0))
+  expect tab.texts(css(".duck[aria-pressed=true] .name")) == ["Pip"]
 }

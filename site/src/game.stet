@@ -1,5 +1,7 @@
-// The game that's being played.
+// The game that's being played, and what the player has chosen in it so far this season.
 import storage
+import ./rules/duck { Duck }
+import ./rules/place { Place }
 import ./rules/valley { Valley }
 
 // Everyone starts in the same valley.
@@ -8,3 +10,23 @@ const first_seed = 1
 live saved = storage.slot("valley", Valley(first_seed, :choosy))
 
 pub live current = @saved.value
+
+// The pond that's open, and up to two of its ducks.
+pub var pond = Place.home
+pub var suitors = List<Duck>()
+
+pub fn open(place: Place) {
+  if place != @pond { @suitors = [] }
+  @pond = place
+}
+
+// Choosing a duck again lets it go, and choosing a third has it take the second one's place.
+pub fn toggle_suitor(suitor: Duck) {
+  if @suitors.has(suitor) {
+    @suitors.retain(other => other != suitor)
+    return
+  }
+
+  @suitors.truncate(1)
+  @suitors.push(suitor)
+}

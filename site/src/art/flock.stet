@@ -57,3 +57,11 @@ fn Sprite.leave(edit self, seconds: F64) {
 }
 
 fn ease(value: F64, goal: F64, share: F64) -> F64 { value + (goal - value) * min(share, 1.0) }
+
+// The frontmost duck that's drawn at a point.
+pub fn duck_at(sprites: [Sprite], spot: Point) -> Duck? {
+  sprites.last_where(sprite => {
+    middle = sprite.position.moved(0.0, -14.0 * sprite.size - sprite.altitude)
+    middle.distance_to(spot) < 27.0 * sprite.size
+  })?.duck
+}

@@ -1,4 +1,4 @@
-import ../rules/helpers { dancer }
+import ../rules/fixtures { dancer }
 import ./point { at }
 
 test "a duck flies to its cue and lands, and goes once it has none" {

@@ -2,7 +2,7 @@
 import browser
 import ./duck_art { Pose }
 import ./flock { Sprite }
-import ./shapes { Pen, oval }
+import ./shapes { Pen, oval, stroke }
 
 pub fn draw_sprite(pen: Pen, sprite: Sprite, time: F64) {
   Sprite { duck, position, size, facing, altitude, opacity } = sprite
@@ -23,4 +23,10 @@ pub fn draw_sprite(pen: Pen, sprite: Sprite, time: F64) {
 
   duck_art.draw(pen, duck.routine, pose)
   pen.global_alpha = 1
+}
+
+// Marks a duck that the player has chosen.
+pub fn draw_halo(pen: Pen, sprite: Sprite) {
+  oval(pen, sprite.position, 32.0 * sprite.size, 11.0 * sprite.size, "rgb(255 240 170 / 0.85)")
+  stroke(pen, "#e0a416", 2.5)
 }

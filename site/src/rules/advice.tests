@@ -1,4 +1,4 @@
-import ./helpers { dancer, follow_advice, ring_of }
+import ./fixtures { dancer, follow_advice, ring_of }
 import ./valley { Valley }
 
 fn advice_for(ponds: [Str]) -> Advice { advise(ring_of(ponds), :choosy, 1) }

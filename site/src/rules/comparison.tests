@@ -1,4 +1,4 @@
-import ./helpers { moves }
+import ./fixtures { moves }
 
 expect distance(moves("bwsb"), moves("bwsb")) == 0
 expect distance(moves(""), moves("bws")) == 3

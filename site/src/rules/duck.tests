@@ -1,4 +1,4 @@
-import ./helpers { dancer }
+import ./fixtures { dancer }
 
 test "ducks pair at exactly the allowed number of differences, and not at one more" {
   (temperament, at_limit, past_limit) = each(

@@ -1,5 +1,5 @@
 import ./comparison { distance }
-import ./helpers { moves }
+import ./fixtures { moves }
 
 test "a slip makes exactly one difference" (inherited: Routine, seed: u32) {
   var rng = random.new(seed)

@@ -1,4 +1,4 @@
-import ./helpers { dancer, ring_of }
+import ./fixtures { dancer, ring_of }
 
 test "one willing pair among many links two ponds" {
   ponds = ring_of(["bbbb bbbs wwww", "ssssss bsss"])

@@ -35,6 +35,16 @@ pub fn Valley.new(seed: u32, temperament: Temperament) -> Valley {
   var rng = random.new(seed), ponds = Ring()
   founders = numbered(heredity.founders(edit rng), 0)
   ponds.admit(:home, founders)
+  Valley.with_ducks(seed, temperament, ponds, founders.size)
+}
+
+// Every duck in the ponds should have an id below `hatched`.
+pub fn Valley.with_ducks(
+  seed: u32,
+  temperament: Temperament,
+  take ponds: Ring,
+  hatched: Size,
+) -> Valley {
   Valley {
     seed,
     temperament,
@@ -43,7 +53,7 @@ pub fn Valley.new(seed: u32, temperament: Temperament) -> Valley {
     nest: none,
     notebook: [],
     completed_in: none,
-    hatched: founders.size,
+    hatched,
   }
 }
 

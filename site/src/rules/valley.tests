@@ -1,8 +1,4 @@
-import ./helpers { dancer, ring_of }
-
-fn valley_of(ponds: [Str], seed: u32 = 1) -> Valley {
-  Valley { ..Valley(seed, :choosy), ring: ring_of(ponds), hatched: 100 }
-}
+import ./fixtures { dancer, ring_of, valley_of }
 
 // A valley whose only two ducks have nested at home. Their ducklings' ids are 100 to 104.
 fn nesting() -> Valley {

@@ -8,3 +8,22 @@
 }
 
 canvas { position: absolute; inset: 0; width: 100%; height: 100%; }
+
+.pin { position: absolute; display: flex; translate: -50% -50%; font-size: max(0.66rem, 1.75cqw); }
+
+.pin button {
+  display: flex;
+  align-items: center;
+  gap: 0.25em;
+  padding: 0.25em 0.75em;
+  border-radius: 1em;
+  font-size: inherit;
+  font-weight: 600;
+  white-space: nowrap;
+  box-shadow: 0 1px 3px rgb(40 60 30 / 0.35);
+  cursor: pointer;
+}
+
+.pin button:hover { scale: 1.06; }
+.signpost { background: #fffaea; color: #43392c; }
+.signpost[aria-pressed="true"] { background: #24503f; color: white; }

@@ -4,9 +4,11 @@ import ../art/cues
 import ../art/flock { Sprite }
 import ../art/flock_art
 import ../art/layout
+import ../art/point { Point, at }
 import ../art/scenery
 import ../art/shapes
 import ../game
+import ../rules/place { Place }
 
 var sprites = List<Sprite>()
 
@@ -18,8 +20,44 @@ pub view ValleyMap() {
       aria-label="Seven ponds in a ring around a mountain"
       on.mount={await paint_land(element)}
     ></canvas>
-    <canvas id="ducks" aria-hidden="true" on.mount={await animate_ducks(element)}></canvas>
+    <canvas
+      id="ducks"
+      aria-hidden="true"
+      on.mount={await animate_ducks(element)}
+      on.click={click_map(event)}
+    ></canvas>
+    for pond in Place.all { <Signpost pond={pond}/> }
   </div>
+}
+
+// Centers its children on a point of the map.
+view Pin(spot: Point, children: view()) {
+  <div
+    class="pin"
+    style.left="{100.0 * spot.x / layout.width}%"
+    style.top="{100.0 * spot.y / layout.height}%"
+  >
+    children()
+  </div>
+}
+
+view Signpost(pond: Place) {
+  <Pin spot={layout.signpost(pond)}>
+    <button class="plain signpost" aria-pressed={pond == game.pond} on.click={game.open(pond)}>
+      {pond.title}
+    </button>
+  </Pin>
+}
+
+fn click_map(event: PointerEvent) {
+  scale = layout.width / event.width
+  spot = at(event.x * scale, event.y * scale)
+  pond = layout.pond_at(spot, margin: 12.0) else return
+  game.open(pond)
+  clicked = flock.duck_at(@sprites, spot) else return
+
+  // A duck may be just passing through.
+  if game.current.ring.ducks(pond).has(clicked) { game.toggle_suitor(clicked) }
 }
 
 // The land takes a while to paint, so it's only done again when it would look different.
@@ -51,6 +89,9 @@ fn animate_ducks(canvas: HTMLCanvasElement) {
     last_frame = now
     flock.advance(edit @sprites, cues.for_valley(game.current, time), seconds)
     shapes.start_picture(pen, layout.width, layout.height)
-    for sprite in @sprites { flock_art.draw_sprite(pen, sprite, time) }
+    for sprite in @sprites {
+      if game.suitors.has(sprite.duck) { flock_art.draw_halo(pen, sprite) }
+      flock_art.draw_sprite(pen, sprite, time)
+    }
   }
 }

@@ -30,6 +30,11 @@ pub fn ring_of(ponds: [Str]) -> Ring {
   filled
 }
 
+// A first season with choosy ducks in these ponds. The next duckling to hatch has the id 100.
+pub fn valley_of(ponds: [Str], seed: u32 = 1) -> Valley {
+  Valley.with_ducks(seed, :choosy, ring_of(ponds), 100)
+}
+
 // Plays a season as advised, choosing the ducks that differ most from the mountain's other side.
 pub fn follow_advice(edit game: Valley) {
   ponds = copy game.ring

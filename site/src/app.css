@@ -1,0 +1,32 @@
+/* The map is as large as fits the window, with room for the title above and the goals below. */
+main {
+  display: grid;
+  grid-template-columns: minmax(0, max(34rem, (100dvh - 10.25rem) * 1.25)) 27rem;
+  gap: 0.6rem 1rem;
+  justify-content: center;
+  padding: 0.6rem 1rem;
+}
+
+header { grid-column: 1 / -1; display: flex; flex-wrap: wrap; align-items: center; gap: 0.25rem 1rem; }
+h1 { margin: 0; font-size: 1.7rem; }
+
+.valley { display: grid; gap: 0.6rem; align-content: start; }
+
+/* The panel scrolls by itself, so the map always stays in view. */
+aside {
+  contain: size;
+  overflow-y: auto;
+  display: flex;
+  flex-direction: column;
+  gap: 0.6rem;
+  padding: 0.75rem 1rem;
+  border: 1px solid var(--rule);
+  border-radius: 18px;
+  background: var(--sheet);
+}
+
+@media (max-width: 60rem) {
+  main { grid-template-columns: minmax(0, 44rem); padding: 0.5rem; }
+  h1 { font-size: 1.4rem; }
+  aside { contain: none; padding: 0.75rem 0.6rem; }
+}

@@ -1,0 +1,25 @@
+.ducks { display: grid; gap: 3px; }
+.yardstick { margin: 0 0.7rem 0 0; font-size: 0.78rem; text-align: end; color: var(--muted-foreground); }
+
+.duck {
+  display: flex;
+  align-items: center;
+  gap: 0.5rem;
+  padding: 2px 0.6rem 2px 0.4rem;
+  border: 1.5px solid var(--rule);
+  border-radius: 10px;
+  text-align: start;
+  cursor: pointer;
+}
+
+.duck:hover { border-color: var(--gold); }
+.duck[aria-pressed="true"] { border-color: var(--gold); background: var(--chosen); box-shadow: inset 4px 0 var(--gold); }
+
+canvas { flex: none; width: 2.75rem; aspect-ratio: 60 / 42; }
+.name { flex: none; width: 4.4rem; font-weight: 600; }
+.about { flex: 1; display: flex; align-items: center; justify-content: space-between; }
+.apart { font-weight: 700; }
+
+@media (max-width: 26rem) {
+  .duck { --tile: 1.15rem; gap: 0.3rem; padding-block: 5px; }
+}

@@ -1,0 +1,51 @@
+// A list of ducks to choose from, each with its routine.
+import browser
+import ../art/duck_art { Pose }
+import ../art/point { at }
+import ../art/shapes
+import ../game
+import ../rules/advice { distance_to }
+import ../rules/duck { Duck }
+import ../rules/place { Place }
+import ../rules/routine { in_words }
+import ./moves { Tiles }
+
+// Each duck is measured against the closest one in the `yardstick` pond, if there is one.
+pub view DuckList(ducks: [Duck], chosen: [Duck], yardstick: Place?, on.toggle: Duck) {
+  <div class="ducks">
+    if yardstick is some(pond) {
+      <p class="yardstick">"Differences from the closest duck in {pond.title} ↓"</p>
+    }
+    for listed in ducks {
+      apart = if yardstick is some(pond) {
+        distance_to(game.current.ring, pond, listed)
+      } else {
+        none
+      }
+      <button
+        class="plain duck"
+        aria-label={listed.name()}
+        aria-describedby="about-{listed.id}"
+        aria-pressed={chosen.has(listed)}
+        on.click={on.toggle(listed)}
+      >
+        <Portrait sitter={listed} key={in_words(listed.routine)}/>
+        <span class="name">{listed.name()}</span>
+        <span class="about" id="about-{listed.id}">
+          <Tiles moves={listed.routine}/>
+          if apart is some(count) { <span class="apart">"{count}"</span> }
+        </span>
+      </button>
+    }
+  </div>
+}
+
+pub view Portrait(sitter: Duck) {
+  <canvas aria-hidden="true" on.mount={paint_portrait(element, sitter)}></canvas>
+}
+
+fn paint_portrait(canvas: HTMLCanvasElement, sitter: Duck) {
+  pen = canvas.get_context("2d") else return
+  shapes.start_picture(pen, 60.0, 42.0)
+  duck_art.draw(pen, sitter.routine, Pose { position: at(28.0, 37.0) })
+}

@@ -1,0 +1,25 @@
+// The open pond, where the player chooses two ducks to introduce.
+import ../game
+import ../rules/advice { far_tip }
+import ./duck_list { DuckList }
+import ./moves { Legend }
+
+pub view PondPanel() {
+  live residents = game.current.ring.ducks(game.pond)
+
+  <section class="step">
+    <header><h2 id="step-title" tabindex="-1">{game.pond.title}</h2><Legend/></header>
+    if @residents.is_empty() {
+      <p class="muted">
+        "Nobody lives here yet. Hatch a clutch in a neighboring pond, and send a brood."
+      </p>
+    } else {
+      <DuckList
+        ducks={@residents}
+        chosen={game.suitors}
+        yardstick={far_tip(game.current.ring, game.pond)}
+        on.toggle={game.toggle_suitor(value)}
+      />
+    }
+  </section>
+}
