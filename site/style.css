@@ -19,7 +19,8 @@
   --splash: rgb(10 138 150);
 }
 
-body { background: var(--paper); }
+html, body { background: var(--paper); }
+h2 { font-family: var(--font-heading); }
 
 /* A step of the season, in the side panel. */
 .step { display: grid; grid-template-columns: minmax(0, 1fr); gap: 0.5rem; }

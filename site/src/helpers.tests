@@ -30,7 +30,7 @@ pub fn click_map(tab: BrowserTab, spot: Point) {
 // The initials of the tiles that are an element's children.
 pub fn tiles_in(tab: BrowserTab, selector: Str) -> Text {
   var initials = ""
-  for position in 1..=tab.count(css("{selector} > *")) {
+  for position in 1..=tab.count(css("{selector} > [role=img]")) {
     initials.add(tab.name_of(css("{selector} > :nth-child({position})")).first_bytes(1))
   }
 

@@ -1,6 +1,7 @@
 // The open pond, where the player chooses two ducks to introduce.
 import ../game
 import ../rules/advice { far_tip }
+import ./courtship { Courtship }
 import ./duck_list { DuckList }
 import ./moves { Legend }
 
@@ -21,5 +22,6 @@ pub view PondPanel() {
         on.toggle={game.toggle_suitor(value)}
       />
     }
+    if game.couple is some(pair) { <Courtship pair={pair}/> }
   </section>
 }

@@ -1,0 +1,51 @@
+.courtship { display: grid; grid-template-columns: minmax(0, 1fr); gap: 0.4rem; container-type: inline-size; }
+
+.stage { position: relative; }
+canvas { display: block; width: 100%; aspect-ratio: 400 / 128; border-radius: 12px; background: #c2e9e8; }
+
+.again {
+  position: absolute;
+  inset: auto 0.35rem 0.35rem auto;
+  display: grid;
+  padding: 0.45rem;
+  border-radius: 50%;
+  background: #fffdf6;
+  color: #43392c;
+  cursor: pointer;
+}
+
+.score { --tile: 6.2cqw; display: flex; justify-content: center; gap: 0.4rem; }
+
+.dancers {
+  display: grid;
+  grid-template-rows: var(--tile) var(--tile);
+  gap: 3px;
+  align-items: center;
+  padding-top: 4px;
+  font-size: 0.85rem;
+  font-weight: 600;
+  text-align: end;
+  white-space: nowrap;
+}
+
+ol { display: flex; flex-wrap: wrap; gap: 1px; margin: 0; padding: 0; list-style: none; }
+
+li {
+  display: grid;
+  gap: 3px;
+  align-content: start;
+  justify-items: center;
+  margin: 0;
+  padding: 3px 1px 1px;
+  border: 1px solid transparent;
+  border-radius: 8px;
+}
+
+li small { font-size: max(0.55rem, 2.3cqw); line-height: 1.2; letter-spacing: -0.03em; color: var(--refused); }
+.different { border-color: var(--refused); background: color-mix(in srgb, var(--refused) 9%, transparent); }
+.playing { background: var(--chosen); box-shadow: 0 0 0 2px var(--gold); }
+.rest { width: var(--tile); height: var(--tile); border: 1.5px dashed var(--refused); border-radius: 28%; }
+
+.verdict { margin: 0; text-align: center; }
+.verdict strong { color: var(--refused); }
+.willing strong { color: var(--accepted); }

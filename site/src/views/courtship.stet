@@ -1,0 +1,83 @@
+// Plays a courtship, above its two routines with their differences marked.
+import browser
+import icons { Icon }
+import ../art/stage
+import ../game
+import ../rules/comparison { Beat, line_up }
+import ../rules/duck { will_pair }
+import ../rules/ring { Pair }
+import ../rules/routine { Move }
+import ./moves { Tile }
+
+const beat_ms = 700.0
+
+// The answer is there from the start, so nobody has to sit through the dance to get on.
+pub view Courtship(pair: Pair) {
+  live beats = line_up(pair.first.routine, pair.second.routine)
+  live is_willing = will_pair(pair.first, pair.second, game.current.temperament)
+  var showings = 0
+  var playing: Int? = none
+
+  fn play(canvas: HTMLCanvasElement) {
+    pen = canvas.get_context("2d") else return
+    @playing = none
+    start = await Window.next_frame()
+    var time = 0.0
+    loop {
+      @playing = time.floor().to_int()
+      stage.draw(pen, pair, @beats, @is_willing, time)
+      if time >= F64(@beats.size) + stage.ending_beats { return }
+      time = (await Window.next_frame() - start) / beat_ms
+    }
+  }
+
+  <div class="courtship">
+    <div class="stage">
+      <canvas
+        key="{@showings} {pair.first.id} {pair.second.id}"
+        role="img"
+        aria-label="{pair.first.name()} courts {pair.second.name()}"
+        on.mount={await play(element)}
+      ></canvas>
+      <button class="plain again" aria-label="Play it again" on.click={@showings += 1}>
+        <Icon name={icons.rotate_ccw}/>
+      </button>
+    </div>
+    <Score pair={pair} beats={@beats} playing={@playing}/>
+    <p class="verdict" class.willing={@is_willing} role="status">
+      <strong>
+        if @is_willing { "They pair." } else { "They refuse." }
+      </strong>
+      " {pair.differences().with_noun("difference", "differences")}, with {game.current.temperament.allowed} allowed."
+    </p>
+  </div>
+}
+
+table mark_of(beat: Beat) -> Str {
+  :same(_)       => ""
+  :changed(_, _) => "changed"
+  :dropped(_)    => "dropped"
+  :added(_)      => "added"
+}
+
+view Score(pair: Pair, beats: [Beat], playing: Int?) {
+  <div class="score">
+    <div class="dancers"><span>{pair.first.name()}</span><span>{pair.second.name()}</span></div>
+    <ol>
+      for index, beat in beats key index {
+        <li class.different={beat.is_difference()} class.playing={playing == index}>
+          <Slot move={beat.first()}/>
+          <Slot move={beat.second()}/>
+          <small>{mark_of(beat)}</small>
+        </li>
+      }
+    </ol>
+  </div>
+}
+
+view Slot(move: Move?) {
+  match move {
+    some(made) => <Tile move={made}/>
+    none => <span class="rest" role="img" aria-label="no move"></span>
+  }
+}

@@ -1,0 +1,42 @@
+import test_tabs { BrowserTab, TestColor, css, wait }
+import ../helpers { open_game, tiles_in }
+import ../rules/fixtures { valley_of }
+
+with test_tabs
+
+fn introduce(routines: Str) -> BrowserTab {
+  tab = open_game(valley_of(["", "", "", routines]))
+  tab.click("Pip")
+  tab.click("Mabel")
+  tab
+}
+
+// The color just below the middle of the sign that ends the dance.
+fn sign_color(tab: BrowserTab) -> TestColor {
+  scale = tab.bounding_box(css(".stage canvas")).width / 400.0
+  tab.color_at(css(".stage canvas"), 200.0 * scale, 32.0 * scale)
+}
+
+test "a refusal marks each added, dropped and changed move where it is" {
+  tab = introduce("bwsbwwb sbwswws")
+  expect tab.texts(css(".verdict")) == ["They refuse. 3 differences, with 2 allowed."]
+
+  // An n is for "no move".
+  columns = List.filled_by(8, index => tiles_in(tab, ".score li:nth-child({index + 1})"))
+  expect columns == ["ns", "bb", "ww", "ss", "bn", "ww", "ww", "bs"]
+  expect tab.texts(css(".score li")) == ["added", "", "", "", "dropped", "", "", "changed"]
+  expect tab.texts(css(".different")) == ["added", "dropped", "changed"]
+  wait(9s)
+  expect sign_color(tab) == TestColor { r: 0xbb, g: 0x2f, b: 0x2a, a: 255 }
+}
+
+test "a pair at the limit is willing, and the dance can be played again" {
+  tab = introduce("bbbb bbss")
+  expect tab.texts(css(".verdict")) == ["They pair. 2 differences, with 2 allowed."]
+  wait(6s)
+  expect sign_color(tab) == TestColor { r: 0xec, g: 0x5f, b: 0x86, a: 255 }
+  expect tab.count(css(".playing")) == 0
+  tab.click("Play it again")
+  wait(1200ms)
+  expect tab.count(css(".playing:nth-child(2)")) == 1
+}
