@@ -27,3 +27,9 @@ h2 { font-family: var(--font-heading); }
 .step > header { display: flex; flex-wrap: wrap; align-items: center; justify-content: space-between; }
 .step h2 { margin: 0; font-size: 1.3rem; outline: none; }
 .step > p { margin: 0; }
+
+/* On a short screen, the button that ends the step stays in view. */
+.step > footer { position: sticky; bottom: 0; display: flex; gap: 0.5rem; background: var(--sheet); }
+.step > footer .primary { flex: 1; }
+
+.toasts { --toasts-inset: auto auto 1rem 1rem; }

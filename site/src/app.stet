@@ -1,4 +1,7 @@
+import widgets/dialog
+import widgets/toasts
 import ./game
+import ./views/nest_panel { NestPanel }
 import ./views/pond_panel { PondPanel }
 import ./views/valley_map { ValleyMap }
 
@@ -12,7 +15,9 @@ view Page() {
       <ValleyMap/>
     </div>
     <aside>
-      <PondPanel/>
+      if game.current.nest is some(nest) { <NestPanel nest={nest}/> } else { <PondPanel/> }
     </aside>
   </main>
+  <dialog.ConfirmDialog/>
+  <toasts.ToastList/>
 }

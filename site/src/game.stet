@@ -1,16 +1,21 @@
 // The game that's being played, and what the player has chosen in it so far this season.
 import storage
+import widgets/dialog
+import widgets/toasts
+import ./rules/advice { advise }
 import ./rules/duck { Duck, will_pair }
 import ./rules/place { Place }
 import ./rules/ring { Pair }
-import ./rules/valley { Valley }
+import ./rules/valley { Valley, largest_brood }
 
 // Everyone starts in the same valley.
 const first_seed = 1
 
-live saved = storage.slot("valley", Valley(first_seed, :choosy))
+live saved =
+  storage.slot("valley", Valley(first_seed, :choosy), on.outside_change: forget_choices())
 
 pub live current = @saved.value
+pub live next_move = advise(@current.ring, @current.temperament, @current.season)
 
 // The pond that's open, and up to two of its ducks.
 pub var pond = Place.home
@@ -21,7 +26,35 @@ pub live couple: Pair? = if @suitors is [first, second] { Pair { first, second }
 pub live can_hatch =
   @couple is some(pair) and will_pair(pair.first, pair.second, @current.temperament)
 
-pub fn open(place: Place) {
+// While there's a nest, these are the ducklings that will move, and the pond that they'll go to.
+pub var brood = List<Duck>()
+var chosen_destination: Place? = none
+
+live brood_ids = @brood.map(duckling => duckling.id)
+pub live destination = @chosen_destination else suggested_destination()
+pub live can_settle = @current.can_settle(@brood_ids, @destination)
+
+// The pond whose signpost is lit.
+pub live highlighted = if @current.nest is none { @pond } else { @destination }
+
+fn suggested_destination() -> Place {
+  nursery = @current.nest?.to else return @pond
+  if @next_move.route() is some((from, to)) and from == nursery { return to }
+  nursery.destinations().first_where(place => @current.ring.ducks(place).is_empty()) else nursery
+}
+
+// Opens a pond, or while there's a nest, makes it the brood's destination.
+pub fn choose_pond(place: Place) {
+  if @current.nest is some(nest) {
+    if nest.to.can_send_to(place) {
+      @chosen_destination = place
+    } else {
+      toasts.show("{place.title} is too far for a brood from {nest.to.title}.")
+    }
+
+    return
+  }
+
   if place != @pond { @suitors = [] }
   @pond = place
 }
@@ -44,4 +77,56 @@ fn court() {
   pair = @couple else return
   place = @pond
   @saved.change(it => it.court(place, pair))
+}
+
+pub fn hatch() {
+  court()
+  start_next_step()
+}
+
+pub fn toggle_duckling(duckling: Duck) {
+  if @brood.has(duckling) {
+    @brood.retain(other => other != duckling)
+  } else if @brood.size < largest_brood {
+    @brood.push(duckling)
+  } else {
+    toasts.show("A brood has at most {largest_brood} ducklings. Put one back first.")
+  }
+}
+
+pub fn settle() {
+  (ids, place) = (@brood_ids, @destination)
+  @saved.change(it => it.settle(ids, place))
+  @pond = place
+  start_next_step()
+}
+
+pub action release() {
+  skip if running
+
+  nest = @current.nest else return
+  detail = "The season will pass, and visitors will still come."
+  if not await dialog.confirm(
+    "Let the whole clutch fly away?",
+    detail: detail,
+    accept: "Let them go",
+  ) {
+    return
+  }
+
+  // Another tab may have moved on to a new clutch while the question was up.
+  @saved.change(it => if it.nest == nest { it.release() })
+  start_next_step()
+}
+
+// The button that was just pressed is about to go, so the focus moves to the top of the panel.
+fn start_next_step() {
+  forget_choices()
+  Window.focus("step-title")
+}
+
+fn forget_choices() {
+  @suitors = []
+  @brood = []
+  @chosen_destination = none
 }

@@ -7,6 +7,7 @@ import ./layout { center }
 import ./point { Point }
 
 const adult_size = 1.12
+const duckling_size = 0.5
 
 // Each duck of a pond keeps near a spot of its own, so that none hides another.
 const berths = [(-40.0, -16.0), (42.0, -16.0), (-72.0, 20.0), (72.0, 20.0), (0.0, 34.0)]
@@ -23,6 +24,12 @@ pub fn for_valley(game: Valley, time: F64) -> List<Cue> {
     }
   }
 
+  if game.nest is some(nest) {
+    for rank, duckling in nest.ducklings {
+      cues.push(Cue { duck: duckling, position: in_file(nest.to, rank, time), size: duckling_size })
+    }
+  }
+
   cues
 }
 
@@ -30,4 +37,10 @@ fn idling(pond: Place, rank: Int, swimmer: Duck, time: F64) -> Point {
   (x, y) = berths[rank]
   phase = F64(swimmer.id) * 2.4
   center(pond).moved(x + 15.0 * (0.45 * time + phase).sin(), y + 4.0 * (0.3 * time + phase).cos())
+}
+
+// Ducklings paddle round their pond one behind another.
+fn in_file(pond: Place, rank: Int, time: F64) -> Point {
+  angle = 0.35 * time - 0.34 * F64(rank)
+  center(pond).moved(96.0 * angle.cos(), 8.0 + 42.0 * angle.sin())
 }

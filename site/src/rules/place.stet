@@ -24,6 +24,8 @@ pub fn Place.can_send_to(self, other: Place) -> Bool { (Int(self) - Int(other)).
 
 claim not Place.west_end.can_send_to(:east_end) and not Place.east_end.can_send_to(:west_end)
 
+pub fn Place.steps_from_home(self) -> Int { (Int(self) - Int(Place.home)).abs() }
+
 pub fn Place.destinations(self) -> List<Place> { Place.all.filter(other => @can_send_to(other)) }
 
 expect Place.east_end.next() == :west_end and Place.home.next() == :alder_tarn

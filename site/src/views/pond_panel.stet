@@ -22,6 +22,13 @@ pub view PondPanel() {
         on.toggle={game.toggle_suitor(value)}
       />
     }
-    if game.couple is some(pair) { <Courtship pair={pair}/> }
+    if game.couple is some(pair) {
+      <Courtship pair={pair}/>
+      <footer>
+        <button class="primary" disabled={not game.can_hatch} on.click={game.hatch()}>
+          "Hatch their clutch"
+        </button>
+      </footer>
+    }
   </section>
 }

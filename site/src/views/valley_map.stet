@@ -43,7 +43,11 @@ view Pin(spot: Point, children: view()) {
 
 view Signpost(pond: Place) {
   <Pin spot={layout.signpost(pond)}>
-    <button class="plain signpost" aria-pressed={pond == game.pond} on.click={game.open(pond)}>
+    <button
+      class="plain signpost"
+      aria-pressed={pond == game.highlighted}
+      on.click={game.choose_pond(pond)}
+    >
       {pond.title}
     </button>
   </Pin>
@@ -53,11 +57,13 @@ fn click_map(event: PointerEvent) {
   scale = layout.width / event.width
   spot = at(event.x * scale, event.y * scale)
   pond = layout.pond_at(spot, margin: 12.0) else return
-  game.open(pond)
+  game.choose_pond(pond)
   clicked = flock.duck_at(@sprites, spot) else return
 
   // A duck may be just passing through.
-  if game.current.ring.ducks(pond).has(clicked) { game.toggle_suitor(clicked) }
+  if game.current.nest is none and game.current.ring.ducks(pond).has(clicked) {
+    game.toggle_suitor(clicked)
+  }
 }
 
 // The land takes a while to paint, so it's only done again when it would look different.

@@ -1,0 +1,12 @@
+import ./fixtures { dancer, valley_of }
+
+test "the forecast warns when the duck that holds a link is about to be displaced" {
+  game = valley_of(["", "ssss", "bbbs wwww wwww wwww wwww", "bbbb"])
+  brood = [dancer(20, "ssss"), dancer(21, "ssss"), dancer(22, "ssss")]
+  expect consequences(game, brood, :willow_pool) == [
+    "Mabel, Otto and Wren will fly off to make room.",
+    "This links Reed Marsh and Willow Pool.",
+    "This leaves Willow Pool and Home Pond with no link.",
+  ]
+  expect consequences(game, brood, :reed_marsh) == []
+}

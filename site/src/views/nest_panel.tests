@@ -1,0 +1,67 @@
+import test_tabs { BrowserTab, css, open_tab, wait }
+import ../helpers { open_game, tiles_in }
+import ../rules/fixtures { valley_of }
+
+with test_tabs
+
+const clutch: List<Text> = ["Opal 2", "Posy 2", "Quince 2", "Rollo 2", "Sorrel 2"]
+
+fn hatch_at_home() -> BrowserTab {
+  tab = open_game(valley_of(["", "", "", "bbww bbww"]))
+  for target in ["Pip", "Mabel", "Hatch their clutch"] { tab.click(target) }
+  tab
+}
+
+test "ducks that refuse each other can't hatch a clutch" {
+  tab = open_game(valley_of(["", "", "", "bbbb bsss"]))
+  for target in ["Pip", "Mabel"] { tab.click(target) }
+  expect tab.is_disabled("Hatch their clutch")
+}
+
+test "the chosen ducklings settle in the chosen pond, with the routines that were shown" {
+  tab = hatch_at_home()
+  expect tab.texts(css(".duck .name")) == clutch
+  expect tab.texts(css(".duck .apart"))[..4] == ["0", "0", "1", "1"]
+  shown = tiles_in(tab, "[aria-label='Rollo 2'] .tiles")
+  for target in ["On to Alder Tarn", "Rollo 2", "Opal 2"] { tab.click(target) }
+  expect tab.texts(css(".forecast")) == ["This links Home Pond and Alder Tarn."]
+  tab.click("Settle them in Alder Tarn")
+  expect tab.texts(css("#season, #step-title")) == ["Season 2", "Alder Tarn"]
+  expect tab.texts(css(".duck .name"))[..2] == ["Opal 2", "Rollo 2"]
+  expect tiles_in(tab, "[aria-label='Rollo 2'] .tiles") == shown
+}
+
+test "a brood can't be too small or too large, or go too far" {
+  tab = hatch_at_home()
+  tab.click(clutch[0])
+  expect tab.is_disabled("Settle them in Willow Pool")
+  for name in clutch[1..4] { tab.click(name) }
+  expect tab.texts(css(".duck[aria-pressed=true] .name")) == clutch[..3]
+  expect tab.is_visible("A brood has at most 3 ducklings. Put one back first.")
+  tab.click("Lily Mere")
+  expect tab.is_visible("Lily Mere is too far for a brood from Home Pond.")
+  expect tab.is_enabled("Settle them in Willow Pool")
+}
+
+test "a clutch outlasts a reload, and is only let go once that's confirmed" {
+  tab = hatch_at_home()
+  tab.reload()
+  tab.click("Keep none")
+  tab.click("Cancel")
+  expect tab.texts(css(".duck .name")) == clutch
+  tab.click("Keep none")
+  tab.click("Let them go")
+  expect tab.texts(css("#season, .duck .name")) == ["Season 2", "Pip", "Mabel"]
+}
+
+test "a question that's left open can't throw away a later clutch from another tab" {
+  tab = hatch_at_home()
+  tab.click("Opal 2")
+  tab.click("Keep none")
+  other = open_tab("/")
+  for target in ["Opal 2", "Posy 2", "Settle them in Willow Pool"] { other.click(target) }
+  for target in ["Opal 2", "Posy 2", "Hatch their clutch"] { other.click(target) }
+  wait(200ms)
+  tab.click("Let them go")
+  expect tab.texts(css("#season, #step-title")) == ["Season 2", "Opal 2 and Posy 2’s clutch"]
+}
