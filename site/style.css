@@ -33,3 +33,6 @@ h2 { font-family: var(--font-heading); }
 .step > footer .primary { flex: 1; }
 
 .toasts { --toasts-inset: auto auto 1rem 1rem; }
+
+dialog.roomy { width: 40rem; background: var(--sheet); }
+dialog.roomy h2 { font-size: 1.5rem; }

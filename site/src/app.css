@@ -1,7 +1,7 @@
 /* The map is as large as fits the window, with room for the title above and the goals below. */
 main {
   display: grid;
-  grid-template-columns: minmax(0, max(34rem, (100dvh - 10.25rem) * 1.25)) 27rem;
+  grid-template-columns: minmax(0, max(34rem, (100dvh - 8.6rem) * 1.25)) 27rem;
   gap: 0.6rem 1rem;
   justify-content: center;
   padding: 0.6rem 1rem;

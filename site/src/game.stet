@@ -17,6 +17,9 @@ live saved =
 pub live current = @saved.value
 pub live next_move = advise(@current.ring, @current.temperament, @current.season)
 
+// The link from each pond to the next, in the order of `Place.all`.
+pub live links = Place.all.map(place => @current.ring.link(place, @current.temperament))
+
 // The pond that's open, and up to two of its ducks.
 pub var pond = Place.home
 pub var suitors = List<Duck>()

@@ -27,3 +27,9 @@ canvas { position: absolute; inset: 0; width: 100%; height: 100%; }
 .pin button:hover { scale: 1.06; }
 .signpost { background: #fffaea; color: #43392c; }
 .signpost[aria-pressed="true"] { background: #24503f; color: white; }
+
+.pin .trail { padding-inline: 0.55em; border: 0.14em solid #fff8dc; }
+.trail :global(svg) { width: 1em; height: 1em; stroke-width: 3; }
+.linked { background: #f5bd2e; color: #43300a; }
+.linked :global(svg) { fill: currentColor; }
+.parted { background: #bb2f2a; color: white; }

@@ -1,5 +1,6 @@
 // The map of the valley.
 import browser
+import icons { Icon }
 import ../art/cues
 import ../art/flock { Sprite }
 import ../art/flock_art
@@ -7,8 +8,11 @@ import ../art/layout
 import ../art/point { Point, at }
 import ../art/scenery
 import ../art/shapes
+import ../art/trails
 import ../game
 import ../rules/place { Place }
+import ../rules/ring { Link }
+import ./replay
 
 var sprites = List<Sprite>()
 
@@ -27,6 +31,7 @@ pub view ValleyMap() {
       on.click={click_map(event)}
     ></canvas>
     for pond in Place.all { <Signpost pond={pond}/> }
+    for pond in Place.all { <LinkBadge pond={pond} link={game.links[Int(pond)]}/> }
   </div>
 }
 
@@ -53,6 +58,31 @@ view Signpost(pond: Place) {
   </Pin>
 }
 
+// Says how far apart the closest pair of two ponds are, and plays their courtship.
+view LinkBadge(pond: Place, link: Link) {
+  pair = link.closest() else return
+  is_linked = link is :linked(_)
+  title =
+    "{pond.title} and {pond.next().title} are {if is_linked { "linked" } else { "strangers" }}"
+
+  <Pin spot={layout.waypoint(pond)}>
+    <button
+      class="plain trail"
+      class.linked={is_linked}
+      class.parted={not is_linked}
+      aria-label={title}
+      data-tip="Their closest pair has {pair.differences().with_noun("difference", "differences")}. Click to watch."
+      on.click={replay.show(
+        title,
+        "No two ducks from these ponds are closer than this pair.",
+        pair,
+      )}
+    >
+      <Icon name={if is_linked { icons.heart } else { icons.x }}/>"{pair.differences()}"
+    </button>
+  </Pin>
+}
+
 fn click_map(event: PointerEvent) {
   scale = layout.width / event.width
   spot = at(event.x * scale, event.y * scale)
@@ -70,11 +100,12 @@ fn click_map(event: PointerEvent) {
 fn paint_land(canvas: HTMLCanvasElement) {
   pen = canvas.get_context("2d") else return
   loop {
-    painted = shapes.pixel_width(canvas)
+    painted = (shapes.pixel_width(canvas), game.links)
     shapes.start_picture(pen, layout.width, layout.height)
     scenery.draw_ground(pen)
+    for pond in Place.all { trails.draw(pen, pond, game.links[Int(pond)]) }
     scenery.draw_landmarks(pen)
-    while painted == shapes.pixel_width(canvas) { _ = await Window.next_frame() }
+    while painted == (shapes.pixel_width(canvas), game.links) { _ = await Window.next_frame() }
   }
 }
 
