@@ -2,6 +2,7 @@ import widgets/dialog
 import widgets/toasts
 import widgets/tooltips
 import ./game
+import ./views/coach { Coach }
 import ./views/goals { Goals }
 import ./views/nest_panel { NestPanel }
 import ./views/pond_panel { PondPanel }
@@ -22,6 +23,7 @@ view Page() {
       <Goals/>
     </div>
     <aside>
+      <Coach/>
       if game.current.nest is some(nest) { <NestPanel nest={nest}/> } else { <PondPanel/> }
     </aside>
   </main>

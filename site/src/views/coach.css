@@ -1,0 +1,10 @@
+.coach {
+  display: flex;
+  align-items: center;
+  gap: 0.6rem;
+  padding: 0.55rem 0.75rem;
+  border-radius: 12px;
+  background: light-dark(#e7f1dc, #2c3d31);
+}
+
+p { flex: 1; margin: 0; line-height: 1.35; }

@@ -1,0 +1,46 @@
+// Says what to do next.
+import ../game
+import ../rules/advice { Advice }
+
+pub view Coach() {
+  live nursery = game.next_move.route()?.0
+
+  <div class="coach">
+    if game.current.nest is not none {
+      <p role="status">
+        "Ducklings mix their parents’ routines, and some slip up. Favor those that differ most from "
+        "the mountain’s other side, as long as their neighbors will still have them."
+      </p>
+    } else {
+      <p role="status">{wording(game.next_move, game.current.season)}</p>
+      if @nursery is some(pond) and pond != game.pond {
+        <button
+          class="small"
+          on.click={
+            game.choose_pond(pond)
+            Window.focus("step-title")
+          }
+        >
+          "Go to {pond.title}"
+        </button>
+      }
+    }
+  </div>
+}
+
+fn wording(next_move: Advice, season: Int) -> Text {
+  match next_move {
+    :settle(from, _) if season == 1 =>
+      "Spread ducks around both sides of the mountain, until the two ends meet as strangers. "
+        + "Start by choosing two ducks in {from.title}."
+    :settle(from, to) =>
+      "{to.title} is empty. Pair two ducks in {from.title}, and send their brood."
+    :mend(from, to) =>
+      "The chain is broken between {from.title} and {to.title}. Send a brood across to mend it."
+    :part_ends(end) => "The two ends still know each other. Pair the oddest ducks in {end.title}, and keep their brood there."
+    :restock(from, to, barren) =>
+      "No two ducks in {barren.title} will pair. Send a brood from {from.title} to {to.title}."
+    :complete => "The ring is complete. Every neighbor is willing, and the two ends are strangers."
+    :stuck => "No pond holds a willing pair, so no more ducklings can hatch. Try a new valley."
+  }
+}
