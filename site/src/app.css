@@ -9,6 +9,7 @@ main {
 
 header { grid-column: 1 / -1; display: flex; flex-wrap: wrap; align-items: center; gap: 0.25rem 1rem; }
 h1 { margin: 0; font-size: 1.7rem; }
+.tools { display: flex; flex-wrap: wrap; margin-inline-start: auto; }
 
 .valley { display: grid; gap: 0.6rem; align-content: start; }
 

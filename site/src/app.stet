@@ -1,3 +1,4 @@
+import icons { Icon }
 import widgets/dialog
 import widgets/toasts
 import widgets/tooltips
@@ -5,9 +6,12 @@ import ./game
 import ./views/coach { Coach }
 import ./views/goals { Goals }
 import ./views/nest_panel { NestPanel }
+import ./views/notebook { Notebook }
 import ./views/pond_panel { PondPanel }
 import ./views/replay { ReplayDialog }
 import ./views/valley_map { ValleyMap }
+
+var is_reading = false
 
 view Page() {
   <main>
@@ -17,6 +21,11 @@ view Page() {
       <span id="rule" class="muted">
         "Ducks pair with up to {game.current.temperament.allowed.with_noun("difference", "differences")}."
       </span>
+      <div class="tools">
+        <button class="ghost" on.click={@is_reading = true}>
+          <Icon name={icons.notebook_pen}/>"Notebook"
+        </button>
+      </div>
     </header>
     <div class="valley">
       <ValleyMap/>
@@ -27,6 +36,7 @@ view Page() {
       if game.current.nest is some(nest) { <NestPanel nest={nest}/> } else { <PondPanel/> }
     </aside>
   </main>
+  if @is_reading { <Notebook on.close={@is_reading = false}/> }
   <ReplayDialog/>
   <tooltips.Tooltips/>
   <dialog.ConfirmDialog/>

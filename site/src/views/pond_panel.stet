@@ -4,6 +4,7 @@ import ../rules/advice { far_tip }
 import ./courtship { Courtship }
 import ./duck_list { DuckList }
 import ./moves { Legend }
+import ./notebook { RecentVisits }
 
 pub view PondPanel() {
   live residents = game.current.ring.ducks(game.pond)
@@ -29,6 +30,8 @@ pub view PondPanel() {
           "Hatch their clutch"
         </button>
       </footer>
+    } else {
+      <RecentVisits/>
     }
   </section>
 }
