@@ -1,5 +1,6 @@
 // Decides where on the map each duck should be at a given time, in seconds.
 import ../rules/duck { Duck }
+import ../rules/encounter { Encounter }
 import ../rules/place { Place }
 import ../rules/valley { Valley }
 import ./flock { Cue }
@@ -43,4 +44,12 @@ fn idling(pond: Place, rank: Int, swimmer: Duck, time: F64) -> Point {
 fn in_file(pond: Place, rank: Int, time: F64) -> Point {
   angle = 0.35 * time - 0.34 * F64(rank)
   center(pond).moved(96.0 * angle.cos(), 8.0 + 42.0 * angle.sin())
+}
+
+// Moves each visitor to the near side of the pond that it's visiting.
+pub fn send_visitors(edit cues: List<Cue>, visits: [Encounter]) {
+  for edit cue in cues {
+    visit = visits.first_where(trip => trip.pair.first == cue.duck) else continue
+    cue.position = center(visit.to).toward(center(visit.from), 0.1)
+  }
 }

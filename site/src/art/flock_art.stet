@@ -1,7 +1,10 @@
 // Draws the parts of the map that move.
 import browser
+import ../rules/encounter { Encounter }
 import ./duck_art { Pose }
 import ./flock { Sprite }
+import ./layout
+import ./marks
 import ./shapes { Pen, oval, stroke }
 
 pub fn draw_sprite(pen: Pen, sprite: Sprite, time: F64) {
@@ -29,4 +32,12 @@ pub fn draw_sprite(pen: Pen, sprite: Sprite, time: F64) {
 pub fn draw_halo(pen: Pen, sprite: Sprite) {
   oval(pen, sprite.position, 32.0 * sprite.size, 11.0 * sprite.size, "rgb(255 240 170 / 0.85)")
   stroke(pen, "#e0a416", 2.5)
+}
+
+// Shows over a visitor whether it was welcome.
+pub fn draw_answer(pen: Pen, visit: Encounter, sprites: [Sprite]) {
+  visitor = sprites.first_where(sprite => sprite.duck == visit.pair.first) else return
+  if layout.pond_at(visitor.position) != visit.to { return }
+  above = visitor.position.moved(0.0, -56.0)
+  if visit.is_refusal() { marks.cross(pen, above, 14.0) } else { marks.heart(pen, above, 14.0) }
 }

@@ -7,7 +7,7 @@
   background: #b5d388;
 }
 
-canvas { position: absolute; inset: 0; width: 100%; height: 100%; }
+.map > :global(canvas) { position: absolute; inset: 0; width: 100%; height: 100%; }
 
 .pin { position: absolute; display: flex; translate: -50% -50%; font-size: max(0.66rem, 1.75cqw); }
 

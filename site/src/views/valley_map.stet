@@ -1,20 +1,16 @@
 // The map of the valley.
 import browser
 import icons { Icon }
-import ../art/cues
-import ../art/flock { Sprite }
-import ../art/flock_art
 import ../art/layout
-import ../art/point { Point, at }
+import ../art/point { Point }
 import ../art/scenery
 import ../art/shapes
 import ../art/trails
 import ../game
 import ../rules/place { Place }
 import ../rules/ring { Link }
+import ./duck_layer { DuckLayer }
 import ./replay
-
-var sprites = List<Sprite>()
 
 pub view ValleyMap() {
   <div class="map">
@@ -24,12 +20,7 @@ pub view ValleyMap() {
       aria-label="Seven ponds in a ring around a mountain"
       on.mount={await paint_land(element)}
     ></canvas>
-    <canvas
-      id="ducks"
-      aria-hidden="true"
-      on.mount={await animate_ducks(element)}
-      on.click={click_map(event)}
-    ></canvas>
+    <DuckLayer/>
     for pond in Place.all { <Signpost pond={pond}/> }
     for pond in Place.all { <LinkBadge pond={pond} link={game.links[Int(pond)]}/> }
   </div>
@@ -83,19 +74,6 @@ view LinkBadge(pond: Place, link: Link) {
   </Pin>
 }
 
-fn click_map(event: PointerEvent) {
-  scale = layout.width / event.width
-  spot = at(event.x * scale, event.y * scale)
-  pond = layout.pond_at(spot, margin: 12.0) else return
-  game.choose_pond(pond)
-  clicked = flock.duck_at(@sprites, spot) else return
-
-  // A duck may be just passing through.
-  if game.current.nest is none and game.current.ring.ducks(pond).has(clicked) {
-    game.toggle_suitor(clicked)
-  }
-}
-
 // The land takes a while to paint, so it's only done again when it would look different.
 fn paint_land(canvas: HTMLCanvasElement) {
   pen = canvas.get_context("2d") else return
@@ -106,29 +84,5 @@ fn paint_land(canvas: HTMLCanvasElement) {
     for pond in Place.all { trails.draw(pen, pond, game.links[Int(pond)]) }
     scenery.draw_landmarks(pen)
     while painted == (shapes.pixel_width(canvas), game.links) { _ = await Window.next_frame() }
-  }
-}
-
-fn animate_ducks(canvas: HTMLCanvasElement) {
-  pen = canvas.get_context("2d") else return
-  var last_frame = await Window.next_frame()
-  loop {
-    now = await Window.next_frame()
-
-    // For someone who wants less motion, the clock stands still and every journey is over at once.
-    is_calm = Window.matches_media("(prefers-reduced-motion: reduce)")
-    (time, seconds) = if is_calm {
-      (0.0, 60.0)
-    } else {
-      (now / 1000.0, (now - last_frame) / 1000.0)
-    }
-
-    last_frame = now
-    flock.advance(edit @sprites, cues.for_valley(game.current, time), seconds)
-    shapes.start_picture(pen, layout.width, layout.height)
-    for sprite in @sprites {
-      if game.suitors.has(sprite.duck) { flock_art.draw_halo(pen, sprite) }
-      flock_art.draw_sprite(pen, sprite, time)
-    }
   }
 }

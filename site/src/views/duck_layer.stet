@@ -1,0 +1,88 @@
+// The canvas that lies over the land, on which the ducks swim and fly.
+import browser
+import ../art/cues
+import ../art/flock { Sprite }
+import ../art/flock_art
+import ../art/layout
+import ../art/point { at }
+import ../art/shapes { Pen }
+import ../game
+
+// A season's visits are decided as it ends, and then acted out on the map in these stages.
+type Visiting = waiting | flying | courting | over
+
+var visiting = Visiting.over
+var sprites = List<Sprite>()
+
+live season = game.current.season
+live visits = game.current.last_visits()
+
+task act_out_visits {
+  restart on @season
+
+  @visiting = :waiting
+  await sleep(2s)
+  @visiting = :flying
+  await sleep(2s)
+  @visiting = :courting
+  await sleep(2500ms)
+  @visiting = :over
+}
+
+pub view DuckLayer() {
+  <canvas
+    id="ducks"
+    aria-hidden="true"
+    on.mount={await animate(element)}
+    on.click={click_map(event)}
+  ></canvas>
+}
+
+fn click_map(event: PointerEvent) {
+  scale = layout.width / event.width
+  spot = at(event.x * scale, event.y * scale)
+  pond = layout.pond_at(spot, margin: 12.0) else return
+  game.choose_pond(pond)
+  clicked = flock.duck_at(@sprites, spot) else return
+
+  // A duck may be just passing through.
+  if game.current.nest is none and game.current.ring.ducks(pond).has(clicked) {
+    game.toggle_suitor(clicked)
+  }
+}
+
+fn animate(canvas: HTMLCanvasElement) {
+  pen = canvas.get_context("2d") else return
+  var last_time = await Window.next_frame() / 1000.0
+  loop {
+    time = await Window.next_frame() / 1000.0
+
+    // For someone who wants less motion, the clock stands still and every journey is over at once.
+    if Window.matches_media("(prefers-reduced-motion: reduce)") {
+      draw_frame(pen, 0.0, 60.0)
+    } else {
+      draw_frame(pen, time, time - last_time)
+    }
+
+    last_time = time
+  }
+}
+
+fn draw_frame(pen: Pen, time: F64, seconds: F64) {
+  var cast = cues.for_valley(game.current, time)
+  if @visiting is :flying | :courting { cues.send_visitors(edit cast, @visits) }
+  flock.advance(edit @sprites, cast, seconds)
+
+  shapes.start_picture(pen, layout.width, layout.height)
+  for sprite in @sprites {
+    if game.suitors.has(sprite.duck) or game.brood.has(sprite.duck) {
+      flock_art.draw_halo(pen, sprite)
+    }
+
+    flock_art.draw_sprite(pen, sprite, time)
+  }
+
+  if @visiting == :courting {
+    for visit in @visits { flock_art.draw_answer(pen, visit, @sprites) }
+  }
+}
