@@ -1,17 +1,19 @@
+// The page: the valley on one side, and the season's next step on the other.
 import icons { Icon }
 import widgets/dialog
 import widgets/toasts
 import widgets/tooltips
 import ./game
+import ./overlay
 import ./views/coach { Coach }
 import ./views/goals { Goals }
+import ./views/guide { Guide }
 import ./views/nest_panel { NestPanel }
+import ./views/new_valley { NewValley }
 import ./views/notebook { Notebook }
 import ./views/pond_panel { PondPanel }
 import ./views/replay { ReplayDialog }
 import ./views/valley_map { ValleyMap }
-
-var is_reading = false
 
 view Page() {
   <main>
@@ -22,9 +24,13 @@ view Page() {
         "Ducks pair with up to {game.current.temperament.allowed.with_noun("difference", "differences")}."
       </span>
       <div class="tools">
-        <button class="ghost" on.click={@is_reading = true}>
-          <Icon name={icons.notebook_pen}/>"Notebook"
-        </button>
+        <Tool
+          label="How to play"
+          icon={icons.circle_question_mark}
+          on.press={overlay.show(:guide)}
+        />
+        <Tool label="Notebook" icon={icons.notebook_pen} on.press={overlay.show(:notebook)}/>
+        <Tool label="New valley" icon={icons.mountain_snow} on.press={overlay.show(:new_valley)}/>
       </div>
     </header>
     <div class="valley">
@@ -36,9 +42,20 @@ view Page() {
       if game.current.nest is some(nest) { <NestPanel nest={nest}/> } else { <PondPanel/> }
     </aside>
   </main>
-  if @is_reading { <Notebook on.close={@is_reading = false}/> }
+  match overlay.showing {
+    some(:guide) => <Guide on.close={overlay.close()}/>
+    some(:notebook) => <Notebook on.close={overlay.close()}/>
+    some(:new_valley) => <NewValley on.close={overlay.close()}/>
+    none => {}
+  }
   <ReplayDialog/>
   <tooltips.Tooltips/>
   <dialog.ConfirmDialog/>
   <toasts.ToastList/>
+}
+
+view Tool(label: Str, icon: icons.Drawing, on.press) {
+  <button class="ghost" aria-label={label} on.click={on.press()}>
+    <Icon name={icon}/><span class="wide-only">{label}</span>
+  </button>
 }

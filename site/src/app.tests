@@ -1,7 +1,9 @@
+import json
 import test_tabs { TestColor, css, wait }
 import ./art/point { at }
 import ./helpers { click_map, map_color, open_game, tiles_in }
-import ./rules/fixtures { valley_of }
+import ./rules/fixtures { dancer, valley_of }
+import ./rules/ring { Pair }
 
 with test_tabs
 
@@ -46,4 +48,32 @@ test "a duck is drawn in its own pond, and can be chosen there" {
   expect map_color(tab, "#ducks", at(788.0, 252.0)).a == 0
   click_map(tab, at(132.0, 252.0))
   expect tab.texts(css(".duck[aria-pressed=true] .name")) == ["Pip"]
+}
+
+test "a new valley starts afresh with the chosen rule, unless the player backs out" {
+  tab = open_game(valley_of(two_ponds))
+  for target in ["Willow Pool", "Pip", "New valley", "Stay here"] { tab.click(target) }
+  expect tab.texts(css(".duck[aria-pressed=true] .name")) == ["Pip"]
+
+  for target in ["New valley", css("dialog button", showing: "Up to 1"), "Start over"] {
+    tab.click(target)
+  }
+
+  expect tab.texts(css("#rule, #step-title"))
+    == ["Ducks pair with up to 1 difference.", "Home Pond"]
+  expect tab.count(css(".duck[aria-pressed=false]")) == 4 and tab.count(css(".trail")) == 0
+  tab.click("How to play")
+  expect tab.has_text(css("dialog"), "no more than 1 move, added")
+}
+
+test "a saved game that breaks the rules is set aside" {
+  var saved = valley_of(two_ponds)
+  saved.court(:home, Pair { first: dancer(1, "bbbb"), second: dancer(2, "bbss") })
+  tab = open_game(saved)
+  expect tab.texts(css("#step-title")) == ["Mabel and Otto’s clutch"]
+
+  // Fussy ducks would never have made this nest.
+  tab.store(:local, "valley", each(json.encode(saved).replace("choosy", "fussy"), "nonsense"))
+  tab.reload()
+  expect tab.texts(css(".duck .name")) == ["Pip", "Mabel", "Otto", "Wren"]
 }

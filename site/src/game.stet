@@ -3,7 +3,7 @@ import storage
 import widgets/dialog
 import widgets/toasts
 import ./rules/advice { advise }
-import ./rules/duck { Duck, will_pair }
+import ./rules/duck { Duck, Temperament, will_pair }
 import ./rules/place { Place }
 import ./rules/ring { Pair }
 import ./rules/valley { Valley, largest_brood }
@@ -120,6 +120,12 @@ pub action release() {
   // Another tab may have moved on to a new clutch while the question was up.
   @saved.change(it => if it.nest == nest { it.release() })
   start_next_step()
+}
+
+pub fn start_over(temperament: Temperament) {
+  @saved.set(Valley(u32(Random.below(u32.max_value())), temperament))
+  @pond = :home
+  forget_choices()
 }
 
 // The button that was just pressed is about to go, so the focus moves to the top of the panel.
