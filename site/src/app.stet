@@ -6,6 +6,7 @@ import widgets/tooltips
 import ./game
 import ./overlay
 import ./views/coach { Coach }
+import ./views/finale { Finale }
 import ./views/goals { Goals }
 import ./views/guide { Guide }
 import ./views/nest_panel { NestPanel }
@@ -46,6 +47,7 @@ view Page() {
     some(:guide) => <Guide on.close={overlay.close()}/>
     some(:notebook) => <Notebook on.close={overlay.close()}/>
     some(:new_valley) => <NewValley on.close={overlay.close()}/>
+    some(:finale) => <Finale on.close={overlay.close()}/>
     none => {}
   }
   <ReplayDialog/>

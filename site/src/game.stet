@@ -2,6 +2,7 @@
 import storage
 import widgets/dialog
 import widgets/toasts
+import ./overlay
 import ./rules/advice { advise }
 import ./rules/duck { Duck, Temperament, will_pair }
 import ./rules/place { Place }
@@ -11,8 +12,7 @@ import ./rules/valley { Valley, largest_brood }
 // Everyone starts in the same valley.
 const first_seed = 1
 
-live saved =
-  storage.slot("valley", Valley(first_seed, :choosy), on.outside_change: forget_choices())
+live saved = storage.slot("valley", Valley(first_seed, :choosy), on.outside_change: catch_up())
 
 pub live current = @saved.value
 pub live next_move = advise(@current.ring, @current.temperament, @current.season)
@@ -101,7 +101,7 @@ pub fn settle() {
   (ids, place) = (@brood_ids, @destination)
   @saved.change(it => it.settle(ids, place))
   @pond = place
-  start_next_step()
+  start_next_season()
 }
 
 pub action release() {
@@ -119,7 +119,7 @@ pub action release() {
 
   // Another tab may have moved on to a new clutch while the question was up.
   @saved.change(it => if it.nest == nest { it.release() })
-  start_next_step()
+  start_next_season()
 }
 
 pub fn start_over(temperament: Temperament) {
@@ -128,10 +128,21 @@ pub fn start_over(temperament: Temperament) {
   forget_choices()
 }
 
+fn start_next_season() {
+  start_next_step()
+  if @current.completed_in == @current.season - 1 { overlay.show(:finale) }
+}
+
 // The button that was just pressed is about to go, so the focus moves to the top of the panel.
 fn start_next_step() {
   forget_choices()
   Window.focus("step-title")
+}
+
+// Another tab has played on, so what was chosen or celebrated here may no longer be there.
+fn catch_up() {
+  forget_choices()
+  if overlay.showing == :finale { overlay.close() }
 }
 
 fn forget_choices() {

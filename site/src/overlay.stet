@@ -1,5 +1,5 @@
 // Which dialog is open over the valley, if any.
-pub type Overlay = notebook | guide | new_valley
+pub type Overlay = notebook | guide | new_valley | finale
 
 pub var showing: Overlay? = none
 

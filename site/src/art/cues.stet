@@ -1,10 +1,11 @@
 // Decides where on the map each duck should be at a given time, in seconds.
+import math { pi }
 import ../rules/duck { Duck }
 import ../rules/encounter { Encounter }
 import ../rules/place { Place }
 import ../rules/valley { Valley }
 import ./flock { Cue }
-import ./layout { center }
+import ./layout { center, strait }
 import ./point { Point }
 
 const adult_size = 1.12
@@ -13,15 +14,18 @@ const duckling_size = 0.5
 // Each duck of a pond keeps near a spot of its own, so that none hides another.
 const berths = [(-40.0, -16.0), (42.0, -16.0), (-72.0, 20.0), (72.0, 20.0), (0.0, 34.0)]
 
-pub fn for_valley(game: Valley, time: F64) -> List<Cue> {
+pub fn for_valley(game: Valley, is_complete: Bool, time: F64) -> List<Cue> {
   var cues = List<Cue>()
   for pond in Place.all {
     for rank, resident in game.ring.ducks(pond) {
-      cues.push(Cue {
-        duck: resident,
-        position: idling(pond, rank, resident, time),
-        size: adult_size,
-      })
+      is_passing = is_complete and pond is :west_end | :east_end
+      position = if is_passing {
+        passing(pond, rank, time)
+      } else {
+        idling(pond, rank, resident, time)
+      }
+
+      cues.push(Cue { duck: resident, position, size: adult_size })
     }
   }
 
@@ -38,6 +42,12 @@ fn idling(pond: Place, rank: Int, swimmer: Duck, time: F64) -> Point {
   (x, y) = berths[rank]
   phase = F64(swimmer.id) * 2.4
   center(pond).moved(x + 15.0 * (0.45 * time + phase).sin(), y + 4.0 * (0.3 * time + phase).cos())
+}
+
+// Once the ring is complete, the two ends share their lake, and file past each other in the strait.
+fn passing(end: Place, rank: Int, time: F64) -> Point {
+  (phase, lane) = if end == :west_end { (pi, -12.0) } else { (0.0, 29.0) }
+  strait.moved(125.0 * (0.3 * time + phase).cos() + 56.0 * F64(rank - 2), lane)
 }
 
 // Ducklings paddle round their pond one behind another.

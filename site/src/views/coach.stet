@@ -1,5 +1,6 @@
 // Says what to do next.
 import ../game
+import ../overlay
 import ../rules/advice { Advice }
 
 pub view Coach() {
@@ -13,6 +14,9 @@ pub view Coach() {
       </p>
     } else {
       <p role="status">{wording(game.next_move, game.current.season)}</p>
+      if game.next_move == :complete {
+        <button class="small" on.click={overlay.show(:finale)}>"See your ring"</button>
+      }
       if @nursery is some(pond) and pond != game.pond {
         <button
           class="small"

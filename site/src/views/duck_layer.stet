@@ -69,7 +69,7 @@ fn animate(canvas: HTMLCanvasElement) {
 }
 
 fn draw_frame(pen: Pen, time: F64, seconds: F64) {
-  var cast = cues.for_valley(game.current, time)
+  var cast = cues.for_valley(game.current, game.next_move == :complete, time)
   if @visiting is :flying | :courting { cues.send_visitors(edit cast, @visits) }
   flock.advance(edit @sprites, cast, seconds)
 

@@ -1,0 +1,37 @@
+// The dialog that shows off a complete ring.
+import widgets/dialog
+import ../game
+import ../overlay
+import ../rules/place { Place }
+import ./courtship { Courtship }
+import ./duck_list { Portrait }
+
+pub view Finale(on.close) {
+  :parted(strangers) = game.links[Int(Place.east_end)] else return
+  seasons = game.current.completed_in else return
+
+  <dialog.Dialog class="roomy" aria-label="A ring species" on.close={on.close()}>
+    <hgroup>
+      <h2>"A ring species, in {seasons} seasons!"</h2>
+      <p>
+        "Every pond will court the next, all the way around the mountain. Yet where the ends meet, "
+        "even the closest two ducks swim past each other."
+      </p>
+    </hgroup>
+    <ol class="parade" aria-label="The youngest duck of each pond">
+      for pond in Place.all {
+        youngest = game.current.ring.ducks(pond).last() else continue
+        <li><Portrait sitter={youngest} key={youngest.id}/><small>{pond.title}</small></li>
+      }
+    </ol>
+    <Courtship pair={strangers}/>
+    <p class="muted">
+      "So is this one species, or two? Greenish warblers raise the same question. They spread around "
+      "the Tibetan Plateau, and the two kinds that meet in Siberia ignore each other’s songs."
+    </p>
+    <footer>
+      <button on.click={overlay.show(:new_valley)}>"Try another valley"</button>
+      <button class="primary" on.click={on.close()}>"Watch them swim"</button>
+    </footer>
+  </dialog.Dialog>
+}

@@ -1,0 +1,44 @@
+import test_tabs { BrowserTab, css }
+import ../helpers { open_game }
+import ../rules/advice { advise }
+import ../rules/fixtures { follow_advice }
+import ../rules/valley { Valley }
+
+// Plays a season on the model, and then makes the same choices on the page.
+fn play_season(tab: BrowserTab, edit model: Valley) {
+  (from, to) = advise(model.ring, model.temperament, model.season).route() else panic("it's over")
+  follow_advice(edit model)
+  nest = model.notebook.last_where(entry => not entry.is_visit()) else panic("nobody nested")
+
+  tab.click(from.title)
+  for parent in [nest.pair.first, nest.pair.second] { tab.click(parent.name()) }
+  tab.click("Hatch their clutch")
+  for duckling in nest.ducklings {
+    if model.ring.ducks(to).has(duckling) { tab.click(duckling.name()) }
+  }
+
+  tab.click("Settle them in {to.title}")
+  expect tab.texts(css(".duck .name")) == model.ring.ducks(to).map(resident => resident.name())
+}
+
+test "a whole game can be played to its finale" with test_tabs {
+  set_time_limit(120s)
+  var model = Valley(1, :choosy)
+  tab = open_game(model)
+  var seasons = 0
+  while model.completed_in is none {
+    expect tab.count(css("dialog")) == 0
+    play_season(tab, edit model)
+    seasons += 1
+  }
+
+  expect tab.texts(css("dialog h2")) == ["A ring species, in {seasons} seasons!"]
+  expect tab.texts(css("dialog .verdict strong")) == ["They refuse."]
+  tab.click("Watch them swim")
+  expect tab.count(css(".goals .met")) == 3 and tab.count(css(".trail.linked")) == 6
+  expect tab.is_visible("Sunrise Bay and Sunset Bay are strangers")
+
+  tab.reload()
+  for target in ["See your ring", "Try another valley", "Start over"] { tab.click(target) }
+  expect tab.texts(css("#season")) == ["Season 1"]
+}
