@@ -104,3 +104,9 @@ pub fn Ring.is_complete(self, temperament: Temperament) -> Bool {
 
   Place.all.all(place => (@link(place, temperament) is :linked(_)) == (place != :east_end))
 }
+
+// How many willing pairs a pond and the next one hold, which tells how safe their link is.
+pub fn Ring.link_strength(self, place: Place, temperament: Temperament) -> Int {
+  neighbors = @ducks(place.next())
+  @ducks(place).sum(first => neighbors.count(second => will_pair(first, second, temperament)))
+}

@@ -27,7 +27,7 @@ pub view Guide(on.close) {
     </ol>
     <p>
       "A golden ribbon links two neighbors for as long as some duck in one would pair with some duck "
-      "in the other. The number on it is how far apart their closest pair are. You win when "
+      "in the other. The number on it counts those pairs. You win when "
       <strong>
         "all seven ponds form one chain, but Sunset Bay and Sunrise Bay are strangers."
       </strong>

@@ -49,10 +49,11 @@ view Signpost(pond: Place) {
   </Pin>
 }
 
-// Says how far apart the closest pair of two ponds are, and plays their courtship.
+// Counts the willing pairs that two ponds hold, and plays the courtship of their closest pair.
 view LinkBadge(pond: Place, link: Link) {
   pair = link.closest() else return
   is_linked = link is :linked(_)
+  strength = game.current.ring.link_strength(pond, game.current.temperament)
   title =
     "{pond.title} and {pond.next().title} are {if is_linked { "linked" } else { "strangers" }}"
 
@@ -62,14 +63,14 @@ view LinkBadge(pond: Place, link: Link) {
       class.linked={is_linked}
       class.parted={not is_linked}
       aria-label={title}
-      data-tip="Their closest pair has {pair.differences().with_noun("difference", "differences")}. Click to watch."
+      data-tip="{strength.with_noun("willing pair", "willing pairs")}. Click to watch the closest two ducks."
       on.click={replay.show(
         title,
         "No two ducks from these ponds are closer than this pair.",
         pair,
       )}
     >
-      <Icon name={if is_linked { icons.heart } else { icons.x }}/>"{pair.differences()}"
+      <Icon name={if is_linked { icons.heart } else { icons.x }}/>"{strength}"
     </button>
   </Pin>
 }

@@ -14,13 +14,13 @@ fn ribbons(tab: BrowserTab) -> List<Place> {
 
 // From the west, the closest pairs differ by 2, 3, 0 and 6. Lily Mere is empty, and the ends differ
 // by 1.
-const patchy = ["wwww bbbb", "bbss", "wwsw", "wwsw ssss", "bbbbbb", "", "bbbs"]
+const patchy = ["wwww bbbb", "bbss", "wwsw", "wwsw ssss", "bbbbbb", "", "bbbs wwss"]
 
 test "ponds are shown as linked exactly when they hold a willing pair" {
   tab = open_game(valley_of(patchy))
   expect ribbons(tab) == [:west_end, :willow_pool, :east_end]
-  expect tab.texts(css(".trail")) == ["2", "3", "0", "6", "1"]
-  expect tab.texts(css(".trail.linked")) == ["2", "0", "1"]
+  expect tab.texts(css(".trail")) == ["1", "0", "1", "0", "2"]
+  expect tab.texts(css(".trail.linked")) == ["1", "1", "2"]
   expect tab.texts(css(".goals small")) == ["6 of 7 ponds", "2 of 6 links", "1 apart, 3 needed"]
   expect tab.count(css(".goals .met")) == 0
 }
