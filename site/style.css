@@ -26,7 +26,8 @@ h2 { font-family: var(--font-heading); }
 .step { display: grid; grid-template-columns: minmax(0, 1fr); gap: 0.5rem; }
 .step > header { display: flex; flex-wrap: wrap; align-items: center; justify-content: space-between; }
 .step h2 { margin: 0; font-size: 1.3rem; outline: none; }
-.step > p { margin: 0; }
+.step h3 { margin: 0.6rem 0 0; font-size: 0.9rem; }
+.step > :is(p, ol) { margin: 0; }
 
 /* On a short screen, the button that ends the step stays in view. */
 .step > footer { position: sticky; bottom: 0; display: flex; gap: 0.5rem; background: var(--sheet); }

@@ -77,3 +77,12 @@ test "a saved game that breaks the rules is set aside" {
   tab.reload()
   expect tab.texts(css(".duck .name")) == ["Pip", "Mabel", "Otto", "Wren"]
 }
+
+test "the longest routines fit a phone" {
+  tab = open_game(valley_of(["", "", "bbbbwwww bbbbwwss", "ssss"]))
+  tab.resize(360, 700)
+  for target in ["Willow Pool", "Pip", "Mabel", "Hatch their clutch"] {
+    tab.click(target)
+    expect not tab.overflows_horizontally(css("html, aside, .duck"))
+  }
+}

@@ -9,7 +9,7 @@ import ./layout { center, strait }
 import ./point { Point }
 
 const adult_size = 1.12
-const duckling_size = 0.5
+const duckling_size = 0.56
 
 // Each duck of a pond keeps near a spot of its own, so that none hides another.
 const berths = [(-40.0, -16.0), (42.0, -16.0), (-72.0, 20.0), (72.0, 20.0), (0.0, 34.0)]
@@ -50,10 +50,10 @@ fn passing(end: Place, rank: Int, time: F64) -> Point {
   strait.moved(125.0 * (0.3 * time + phase).cos() + 56.0 * F64(rank - 2), lane)
 }
 
-// Ducklings paddle round their pond one behind another.
+// Ducklings paddle in a row along the near shore, where no adult can hide them.
 fn in_file(pond: Place, rank: Int, time: F64) -> Point {
-  angle = 0.35 * time - 0.34 * F64(rank)
-  center(pond).moved(96.0 * angle.cos(), 8.0 + 42.0 * angle.sin())
+  angle = pi / 2.0 + 0.3 * (0.5 * time).sin() - 0.3 * F64(rank - 2)
+  center(pond).moved(100.0 * angle.cos(), 54.0 * angle.sin())
 }
 
 // Moves each visitor to the near side of the pond that it's visiting.

@@ -15,6 +15,8 @@ pub fn consequences(game: Valley, brood: [Duck], destination: Place) -> List<Tex
     both = "{pond.title} and {pond.next().title}"
     match (game.ring.link(pond, game.temperament), after.link(pond, game.temperament)) {
       (:unsettled | :parted(_), :linked(_)) => sentences.push("This links {both}.")
+      (:unsettled | :linked(_), :parted(_)) if pond == :east_end =>
+        sentences.push("This makes the two ends strangers, unless a visitor undoes it.")
       (:unsettled | :linked(_), :parted(_)) => sentences.push("This leaves {both} with no link.")
       else => {}
     }

@@ -10,3 +10,9 @@ test "the forecast warns when the duck that holds a link is about to be displace
   ]
   expect consequences(game, brood, :reed_marsh) == []
 }
+
+test "parting the two ends is told as good news" {
+  game = valley_of(["ssss"])
+  expect consequences(game, [dancer(8, "bbbb"), dancer(9, "bbbs")], :east_end)
+    == ["This makes the two ends strangers, unless a visitor undoes it."]
+}

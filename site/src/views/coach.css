@@ -8,3 +8,4 @@
 }
 
 p { flex: 1; margin: 0; line-height: 1.35; }
+button { background: var(--sheet); border: 1px solid var(--accepted); color: var(--accepted); font-weight: 600; }

@@ -36,12 +36,12 @@ li {
   align-content: start;
   justify-items: center;
   margin: 0;
-  padding: 3px 1px 1px;
+  padding: 3px 2px 1px;
   border: 1px solid transparent;
   border-radius: 8px;
 }
 
-li small { font-size: max(0.55rem, 2.3cqw); line-height: 1.2; letter-spacing: -0.03em; color: var(--refused); }
+li small { font-size: clamp(0.55rem, 2.3cqw, 0.68rem); line-height: 1.2; letter-spacing: -0.03em; color: var(--refused); }
 .different { border-color: var(--refused); background: color-mix(in srgb, var(--refused) 9%, transparent); }
 .playing { background: var(--chosen); box-shadow: 0 0 0 2px var(--gold); }
 .rest { width: var(--tile); height: var(--tile); border: 1.5px dashed var(--refused); border-radius: 28%; }

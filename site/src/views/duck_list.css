@@ -1,7 +1,7 @@
 .ducks { display: grid; gap: 3px; }
 .yardstick { margin: 0 0.7rem 0 0; font-size: 0.78rem; text-align: end; color: var(--muted-foreground); }
 
-.duck {
+.duck, .parent {
   display: flex;
   align-items: center;
   gap: 0.5rem;
@@ -9,9 +9,12 @@
   border: 1.5px solid var(--rule);
   border-radius: 10px;
   text-align: start;
-  cursor: pointer;
 }
 
+.parent { padding-block: 0; border-color: transparent; }
+.parent small { width: 2.75rem; }
+
+.duck { cursor: pointer; }
 .duck:hover { border-color: var(--gold); }
 .duck[aria-pressed="true"] { border-color: var(--gold); background: var(--chosen); box-shadow: inset 4px 0 var(--gold); }
 
@@ -21,5 +24,6 @@ canvas { flex: none; width: var(--portrait, 2.75rem); aspect-ratio: 60 / 42; }
 .apart { font-weight: 700; }
 
 @media (max-width: 26rem) {
-  .duck { --tile: 1.15rem; gap: 0.3rem; padding-block: 5px; }
+  .duck, .parent { --tile: min(1.15rem, 4.6vw); gap: 0.3rem; }
+  .duck { padding-block: 5px; }
 }

@@ -7,6 +7,7 @@ import ../game
 import ../rules/advice { distance_to }
 import ../rules/duck { Duck }
 import ../rules/place { Place }
+import ../rules/ring { Pair }
 import ../rules/routine { in_words }
 import ./moves { Tiles }
 
@@ -29,7 +30,7 @@ pub view DuckList(ducks: [Duck], chosen: [Duck], yardstick: Place?, on.toggle: D
         aria-pressed={chosen.has(listed)}
         on.click={on.toggle(listed)}
       >
-        <Portrait sitter={listed} key={in_words(listed.routine)}/>
+        <Portrait sitter={listed}/>
         <span class="name">{listed.name()}</span>
         <span class="about" id="about-{listed.id}">
           <Tiles moves={listed.routine}/>
@@ -40,8 +41,25 @@ pub view DuckList(ducks: [Duck], chosen: [Duck], yardstick: Place?, on.toggle: D
   </div>
 }
 
+// The parents line up with the list below them, so that each duckling's slips can be seen.
+pub view Parents(pair: Pair) {
+  <div role="group" aria-label="Parents">
+    for parent in [pair.first, pair.second] {
+      <div class="parent">
+        <small class="muted">"parent"</small>
+        <span class="name">{parent.name()}</span>
+        <Tiles moves={parent.routine}/>
+      </div>
+    }
+  </div>
+}
+
 pub view Portrait(sitter: Duck) {
-  <canvas aria-hidden="true" on.mount={paint_portrait(element, sitter)}></canvas>
+  <canvas
+    key={in_words(sitter.routine)}
+    aria-hidden="true"
+    on.mount={paint_portrait(element, sitter)}
+  ></canvas>
 }
 
 fn paint_portrait(canvas: HTMLCanvasElement, sitter: Duck) {

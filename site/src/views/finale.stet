@@ -5,6 +5,7 @@ import ../overlay
 import ../rules/place { Place }
 import ./courtship { Courtship }
 import ./duck_list { Portrait }
+import ./moves { Tiles }
 
 pub view Finale(on.close) {
   :parted(strangers) = game.links[Int(Place.east_end)] else return
@@ -21,7 +22,9 @@ pub view Finale(on.close) {
     <ol class="parade" aria-label="The youngest duck of each pond">
       for pond in Place.all {
         youngest = game.current.ring.ducks(pond).last() else continue
-        <li><Portrait sitter={youngest} key={youngest.id}/><small>{pond.title}</small></li>
+        <li>
+          <Portrait sitter={youngest}/><Tiles moves={youngest.routine}/><small>{pond.title}</small>
+        </li>
       }
     </ol>
     <Courtship pair={strangers}/>

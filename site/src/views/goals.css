@@ -20,7 +20,7 @@ li div { display: grid; }
 
 @media (max-width: 36rem) {
   .goals { gap: 0.3rem; font-size: 0.75rem; }
-  li { gap: 0.3rem; padding: 0.4rem; }
   li small { font-size: 0.7rem; }
+  li { flex-direction: column; gap: 0.1rem; padding: 0.35rem 0.2rem; text-align: center; }
   .tick :global(svg) { width: 1rem; height: 1rem; }
 }

@@ -25,7 +25,7 @@ pub view Goals() {
       progress="{@linked} of {@chain.size} links"
       is_met={@linked == @chain.size}
     />
-    <Goal title="Make the ends strangers" progress={@ends_progress} is_met={@ends is :parted(_)}/>
+    <Goal title="Part the two ends" progress={@ends_progress} is_met={@ends is :parted(_)}/>
   </ul>
 }
 

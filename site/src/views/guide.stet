@@ -12,19 +12,7 @@ pub view Guide(on.close) {
       ", added, dropped or changed, to turn one’s routine into the other’s."
     </p>
     <Legend/>
-    <ol>
-      <li><strong>"Pair two ducks"</strong>" in one pond. A refusal costs you nothing."</li>
-      <li>
-        <strong>"Choose a brood"</strong>
-        " of two or three ducklings, to stay or move one pond along. A pond holds five ducks, and "
-        "the eldest fly off to make room."
-      </li>
-      <li>
-        <strong>"Visitors"</strong>
-        " then fly between neighboring ponds. Each one that’s welcome leaves a duckling that blends "
-        "the two families."
-      </li>
-    </ol>
+    <SeasonSteps/>
     <p>
       "A golden ribbon links two neighbors for as long as some duck in one would pair with some duck "
       "in the other. The number on it counts those pairs. You win when "
@@ -38,4 +26,20 @@ pub view Guide(on.close) {
     </p>
     <footer><button class="primary" on.click={on.close()}>"To the ponds"</button></footer>
   </dialog.Dialog>
+}
+
+pub view SeasonSteps() {
+  <ol>
+    <li><strong>"Pair two ducks"</strong>" in one pond. A refusal costs you nothing."</li>
+    <li>
+      <strong>"Choose a brood"</strong>
+      " of two or three ducklings, to stay or move one pond along. A pond holds five ducks, and "
+      "the eldest fly off to make room."
+    </li>
+    <li>
+      <strong>"Visitors"</strong>
+      " then fly between neighboring ponds. Each one that’s welcome leaves a duckling that blends "
+      "the two families."
+    </li>
+  </ol>
 }

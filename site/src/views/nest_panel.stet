@@ -4,7 +4,7 @@ import ../rules/advice { far_tip }
 import ../rules/encounter { Encounter }
 import ../rules/forecast { consequences }
 import ../rules/place { Place }
-import ./duck_list { DuckList }
+import ./duck_list { DuckList, Parents }
 import ./moves { Legend }
 
 pub view NestPanel(nest: Encounter) {
@@ -26,6 +26,7 @@ pub view NestPanel(nest: Encounter) {
         </button>
       }
     </div>
+    <Parents pair={nest.pair}/>
     <DuckList
       ducks={nest.ducklings}
       chosen={game.brood}

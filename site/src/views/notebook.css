@@ -1,5 +1,4 @@
 header { display: flex; align-items: center; justify-content: space-between; }
-h3 { margin: 0.5rem 0 0; font-size: 0.9rem; }
 
 .entries { margin: 0; padding: 0; list-style: none; }
 

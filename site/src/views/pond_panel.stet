@@ -3,6 +3,7 @@ import ../game
 import ../rules/advice { far_tip }
 import ./courtship { Courtship }
 import ./duck_list { DuckList }
+import ./guide { SeasonSteps }
 import ./moves { Legend }
 import ./notebook { RecentVisits }
 
@@ -30,6 +31,9 @@ pub view PondPanel() {
           "Hatch their clutch"
         </button>
       </footer>
+    } else if game.current.season == 1 {
+      <h3>"How a season goes"</h3>
+      <SeasonSteps/>
     } else {
       <RecentVisits/>
     }

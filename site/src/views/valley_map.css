@@ -9,13 +9,13 @@
 
 .map > :global(canvas) { position: absolute; inset: 0; width: 100%; height: 100%; }
 
-.pin { position: absolute; display: flex; translate: -50% -50%; font-size: max(0.66rem, 1.75cqw); }
+.pin { position: absolute; display: flex; translate: -50% -50%; font-size: max(0.6rem, 1.75cqw); }
 
 .pin button {
   display: flex;
   align-items: center;
   gap: 0.25em;
-  padding: 0.25em 0.75em;
+  padding: 0.25em min(0.75em, 1.2cqw);
   border-radius: 1em;
   font-size: inherit;
   font-weight: 600;

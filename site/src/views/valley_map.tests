@@ -31,7 +31,7 @@ test "the ribbons follow the ducks" {
   tab.store(:local, "valley", json.encode(later))
   wait(500ms)
   expect ribbons(tab) == [:reed_marsh, :willow_pool, :home, :alder_tarn, :lily_mere]
-  expect tab.texts(css(".goals .met strong")) == ["Settle the ring", "Make the ends strangers"]
+  expect tab.texts(css(".goals .met strong")) == ["Settle the ring", "Part the two ends"]
 }
 
 test "a badge plays the closest pair of its two ponds" {
