@@ -29,5 +29,7 @@ aside {
 @media (max-width: 60rem) {
   main { grid-template-columns: minmax(0, 44rem); padding: 0.5rem; }
   h1 { font-size: 1.4rem; }
+  header { column-gap: 0.4rem; font-size: 0.8rem; }
+  .tools button { padding-inline: 0.55rem; }
   aside { contain: none; padding: 0.75rem 0.6rem; }
 }

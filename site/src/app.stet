@@ -5,6 +5,7 @@ import widgets/toasts
 import widgets/tooltips
 import ./game
 import ./overlay
+import ./sound
 import ./views/coach { Coach }
 import ./views/finale { Finale }
 import ./views/goals { Goals }
@@ -31,6 +32,11 @@ view Page() {
           on.press={overlay.show(:guide)}
         />
         <Tool label="Notebook" icon={icons.notebook_pen} on.press={overlay.show(:notebook)}/>
+        <Tool
+          label={if sound.is_on { "Sound is on" } else { "Sound is off" }}
+          icon={if sound.is_on { icons.volume_2 } else { icons.volume_x }}
+          on.press={sound.toggle()}
+        />
         <Tool label="New valley" icon={icons.mountain_snow} on.press={overlay.show(:new_valley)}/>
       </div>
     </header>

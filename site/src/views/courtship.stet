@@ -7,6 +7,7 @@ import ../rules/comparison { Beat, line_up }
 import ../rules/duck { will_pair }
 import ../rules/ring { Pair }
 import ../rules/routine { Move }
+import ../sound
 import ./moves { Tile }
 
 const beat_ms = 700.0
@@ -24,7 +25,9 @@ pub view Courtship(pair: Pair) {
     start = await Window.next_frame()
     var time = 0.0
     loop {
-      @playing = time.floor().to_int()
+      index = time.floor().to_int_clamped(0, @beats.size)
+      if @playing != index and @beats.get(index) is some(beat) { sound_out(beat) }
+      @playing = index
       stage.draw(pen, pair, @beats, @is_willing, time)
       if time >= F64(@beats.size) + stage.ending_beats { return }
       time = (await Window.next_frame() - start) / beat_ms
@@ -51,6 +54,12 @@ pub view Courtship(pair: Pair) {
       " {pair.differences().with_noun("difference", "differences")}, with {game.current.temperament.allowed} allowed."
     </p>
   </div>
+}
+
+// The second duck's voice is a major third higher.
+fn sound_out(beat: Beat) {
+  if beat.first() is some(move) { sound.play(move, 1.0) }
+  if beat.second() is some(move) { sound.play(move, 1.25) }
 }
 
 table mark_of(beat: Beat) -> Str {

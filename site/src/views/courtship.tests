@@ -40,3 +40,13 @@ test "a pair at the limit is willing, and the dance can be played again" {
   wait(1200ms)
   expect tab.count(css(".playing:nth-child(2)")) == 1
 }
+
+test "a dance with all three moves plays to its end with the sound on" {
+  tab = introduce("bwsb bwsb")
+  tab.click("Sound is off")
+  tab.click("Play it again")
+  wait(6s)
+  expect sign_color(tab) == TestColor { r: 0xec, g: 0x5f, b: 0x86, a: 255 }
+  tab.click("Sound is on")
+  expect tab.is_visible("Sound is off")
+}
