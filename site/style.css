@@ -35,5 +35,6 @@ h2 { font-family: var(--font-heading); }
 
 .toasts { --toasts-inset: auto auto 1rem 1rem; }
 
-dialog.roomy { width: 40rem; background: var(--sheet); }
+dialog { background: var(--sheet); }
+dialog.roomy { width: 40rem; }
 dialog.roomy h2 { font-size: 1.5rem; }

@@ -1,4 +1,4 @@
-// A duck is colored by its routine, so that a slow change around the ring can be seen at a glance.
+// A duck is colored by its routine, so that families that dance alike look alike.
 import ../rules/routine { Move }
 
 pub data Color { red: F64, green: F64, blue: F64 }

@@ -7,7 +7,9 @@ canvas { display: block; width: 100%; aspect-ratio: 400 / 128; border-radius: 12
   position: absolute;
   inset: auto 0.35rem 0.35rem auto;
   display: grid;
-  padding: 0.45rem;
+  place-items: center;
+  width: 2rem;
+  height: 2rem;
   border-radius: 50%;
   background: #fffdf6;
   color: #43392c;
@@ -45,6 +47,12 @@ li small { font-size: clamp(0.55rem, 2.3cqw, 0.68rem); line-height: 1.2; letter-
 .different { border-color: var(--refused); background: color-mix(in srgb, var(--refused) 9%, transparent); }
 .playing { background: var(--chosen); box-shadow: 0 0 0 2px var(--gold); }
 .rest { width: var(--tile); height: var(--tile); border: 1.5px dashed var(--refused); border-radius: 28%; }
+
+/* On a phone the marks run downward, so that all the beats fit in one row. */
+@container (max-width: 23rem) {
+  li { padding: 3px 1px; }
+  li small { writing-mode: vertical-rl; font-size: 0.68rem; }
+}
 
 .verdict { margin: 0; text-align: center; }
 .verdict strong { color: var(--refused); }

@@ -8,6 +8,7 @@
   list-style: none;
 }
 
+.parade :global(.tiles) { gap: 1px; }
 .parade :global(svg) { display: none; }
 li { display: flex; gap: 3px; flex-direction: column; align-items: center; margin: 0; text-align: center; }
 small { font-size: 0.72rem; line-height: 1.2; }

@@ -9,7 +9,7 @@ pub view Notebook(on.close) {
   var only_refusals = false
   live entries = game.current.notebook.filter(entry => entry.is_refusal() or not @only_refusals)
 
-  <dialog.Sheet side={:right} class="notebook" aria-label="Field notebook" on.close={on.close()}>
+  <dialog.Sheet side={:right} aria-label="Field notebook" on.close={on.close()}>
     <header>
       <h2>"Field notebook"</h2>
       <button class="small" on.click={on.close()}>"Put it away"</button>

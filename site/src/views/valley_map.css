@@ -29,7 +29,7 @@
 .signpost[aria-pressed="true"] { background: #24503f; color: white; }
 
 .pin .trail { padding-inline: 0.55em; border: 0.14em solid #fff8dc; }
-.trail :global(svg) { width: 1em; height: 1em; stroke-width: 3; }
+.trail :global(svg) { width: 1em; height: 1em; stroke-width: 2.5; }
 .linked { background: #f5bd2e; color: #43300a; }
 .linked :global(svg) { fill: currentColor; }
 .parted { background: #bb2f2a; color: white; }

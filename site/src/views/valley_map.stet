@@ -70,7 +70,7 @@ view LinkBadge(pond: Place, link: Link) {
         pair,
       )}
     >
-      <Icon name={if is_linked { icons.heart } else { icons.x }}/>"{strength}"
+      <Icon name={if is_linked { icons.heart } else { icons.heart_crack }}/>"{strength}"
     </button>
   </Pin>
 }
