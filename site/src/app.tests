@@ -86,3 +86,11 @@ test "the longest routines fit a phone" {
     expect not tab.overflows_horizontally(css("html, aside, .duck"))
   }
 }
+
+test "clicking at random breaks nothing" {
+  set_time_limit(120s)
+  tab = open_game(valley_of(["bbbb bbbs bsss", "bbbb", "wwww bbww", "bbbb bbbb", "", "", "ssss"]))
+  tab.run_random_steps(60)
+  tab.reload()
+  expect tab.count(css(".signpost")) == 7
+}

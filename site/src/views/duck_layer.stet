@@ -7,6 +7,8 @@ import ../art/layout
 import ../art/point { at }
 import ../art/shapes { Pen }
 import ../game
+import ../rules/duck { Duck }
+import ../rules/place { Place }
 
 // A season's visits are decided as it ends, and then acted out on the map in these stages.
 type Visiting = waiting | flying | courting | over
@@ -29,10 +31,11 @@ task act_out_visits {
   @visiting = :over
 }
 
+// Whatever a click here does can also be done with the signposts and the list of ducks.
 pub view DuckLayer() {
   <canvas
     id="ducks"
-    aria-hidden="true"
+    role="presentation"
     on.mount={await animate(element)}
     on.click={click_map(event)}
   ></canvas>
@@ -41,14 +44,24 @@ pub view DuckLayer() {
 fn click_map(event: PointerEvent) {
   scale = layout.width / event.width
   spot = at(event.x * scale, event.y * scale)
-  pond = layout.pond_at(spot, margin: 12.0) else return
-  game.choose_pond(pond)
-  clicked = flock.duck_at(@sprites, spot) else return
+  if flock.duck_at(@sprites, spot) is some(clicked) and choose_duck(clicked) { return }
+  if layout.pond_at(spot, margin: 12.0) is some(pond) { game.choose_pond(pond) }
+}
 
-  // A duck may be just passing through.
-  if game.current.nest is none and game.current.ring.ducks(pond).has(clicked) {
-    game.toggle_suitor(clicked)
+// Returns false if this duck can't be chosen just now.
+fn choose_duck(clicked: Duck) -> Bool {
+  if game.current.nest is some(nest) {
+    if not nest.ducklings.has(clicked) { return false }
+    game.toggle_duckling(clicked)
+    return true
   }
+
+  // It may be out visiting, so its own pond isn't always the one that it's drawn in.
+  own_pond =
+    Place.all.first_where(pond => game.current.ring.ducks(pond).has(clicked)) else return false
+  game.choose_pond(own_pond)
+  game.toggle_suitor(clicked)
+  true
 }
 
 fn animate(canvas: HTMLCanvasElement) {

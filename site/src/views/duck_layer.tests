@@ -1,7 +1,6 @@
 import test_tabs { BrowserTab, wait }
 import ../helpers { map_color, open_game }
 import ../rules/fixtures { dancer, valley_of }
-import ../rules/place { Place }
 import ../rules/ring { Pair }
 
 // Whether a red cross hangs over the spot where a visitor lands.

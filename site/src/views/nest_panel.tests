@@ -1,5 +1,6 @@
 import test_tabs { BrowserTab, css, open_tab, wait }
-import ../helpers { open_game, tiles_in }
+import ../art/point { at }
+import ../helpers { click_map, open_game, tiles_in }
 import ../rules/fixtures { valley_of }
 
 with test_tabs
@@ -65,4 +66,22 @@ test "a question that's left open can't throw away a later clutch from another t
   wait(200ms)
   tab.click("Let them go")
   expect tab.texts(css("#season, #step-title")) == ["Season 2", "Opal 2 and Posy 2’s clutch"]
+}
+
+test "on a still map, clicking a duckling chooses it and doesn't change where it's going" {
+  tab = hatch_at_home()
+  tab.set_reduced_motion(true)
+  wait(2s)
+  click_map(tab, at(500.0, 214.0))
+  expect tab.texts(css(".duck[aria-pressed=true] .name")) == ["Quince 2"]
+  expect tab.is_visible("Settle them in Willow Pool")
+  click_map(tab, at(828.0, 275.0))
+  expect tab.is_visible("Settle them in Alder Tarn")
+}
+
+test "a double click settles one brood" {
+  tab = hatch_at_home()
+  for name in clutch[..2] { tab.click(name) }
+  tab.double_click("Settle them in Willow Pool")
+  expect tab.texts(css("#season")) == ["Season 2"]
 }
