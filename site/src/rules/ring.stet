@@ -91,6 +91,11 @@ pub fn Ring.link(self, place: Place, temperament: Temperament) -> Link {
   claim (result is :linked(_))
     == hold_willing_pair(@ducks(place), @ducks(place.next()), temperament)
   claim (result is :unsettled) == (@ducks(place).is_empty() or @ducks(place.next()).is_empty())
+  claim if result.closest() is some(shown) {
+    @ducks(place).has(shown.first)
+      and @ducks(place.next()).has(shown.second)
+      and is_closest(shown, @ducks(place), @ducks(place.next()))
+  }
 
   pair = closest_pair(@ducks(place), @ducks(place.next())) else return :unsettled
   if will_pair(pair.first, pair.second, temperament) { :linked(pair) } else { :parted(pair) }

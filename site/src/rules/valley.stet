@@ -154,6 +154,12 @@ fn Valley.receive(edit self, visit: Visit, edit rng: Rng) {
   // Every visit is noted, so no refusal is lost.
   claim @notebook.last()?.pair == visit.pair and keeps(@notebook, old @notebook)
 
+  // A stranger leaves no trace in any pond, and a visitor changes only the pond that it visits.
+  claim will_pair(visit.pair.first, visit.pair.second, @temperament) or @ring == old @ring
+  claim every pond: Place {
+    pond == visit.to or @ring.ducks(pond) == (old @ring).ducks(pond)
+  }
+
   Visit { from, to, pair } = visit
   var ducklings = List<Duck>()
   if will_pair(pair.first, pair.second, @temperament) {
