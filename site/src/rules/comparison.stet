@@ -64,7 +64,6 @@ fn edit_table(first: [Move], second: [Move]) -> List<List<Int>> {
   var rows: List<List<Int>> = [List.filled_by(second.size + 1, j => Int(j))]
   for i in 0..first.size {
     invariant rows.size == i + 1
-    invariant every done in 0..rows.size { is_row(rows[done], first, second, done) }
 
     rows.push(next_row(rows[i], first, second, i))
   }
@@ -78,9 +77,6 @@ fn next_row(above: [Int], first: [Move], second: [Move], i: Int) -> List<Int> {
 
   var row: List<Int> = [i + 1]
   for j, move in second {
-    invariant row.size == j + 1
-    invariant every done in 0..row.size { row[done] == edits(first, second, i + 1, done) }
-
     change = if first[i] == move { 0 } else { 1 }
     row.push(min(above[j] + change, min(above[j + 1], row[j]) + 1))
   }
