@@ -7,7 +7,15 @@ main {
   padding: 0.6rem 1rem;
 }
 
-header { grid-column: 1 / -1; display: flex; flex-wrap: wrap; align-items: center; gap: 0.25rem 1rem; }
+header {
+  container-type: inline-size;
+  grid-column: 1 / -1;
+  display: flex;
+  flex-wrap: wrap;
+  align-items: center;
+  gap: 0.25rem 1rem;
+}
+
 h1 { margin: 0; font-size: 1.7rem; }
 .tools { display: flex; flex-wrap: wrap; margin-inline-start: auto; }
 
@@ -24,6 +32,10 @@ aside {
   border: 1px solid var(--rule);
   border-radius: 18px;
   background: var(--sheet);
+}
+
+@container (max-width: 69rem) {
+  .label { display: none; }
 }
 
 @media (max-width: 60rem) {

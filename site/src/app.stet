@@ -63,7 +63,7 @@ view Page() {
 }
 
 view Tool(label: Str, icon: icons.Drawing, on.press) {
-  <button class="ghost" aria-label={label} on.click={on.press()}>
-    <Icon name={icon}/><span class="wide-only">{label}</span>
+  <button class="ghost" aria-label={label} data-tip={label} on.click={on.press()}>
+    <Icon name={icon}/><span class="label">{label}</span>
   </button>
 }

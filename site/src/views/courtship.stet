@@ -35,6 +35,12 @@ pub view Courtship(pair: Pair) {
   }
 
   <div class="courtship">
+    <p class="verdict" class.willing={@is_willing} role="status">
+      <strong>
+        if @is_willing { "They pair." } else { "They refuse." }
+      </strong>
+      " {pair.differences().with_noun("difference", "differences")}, with {game.current.temperament.allowed} allowed."
+    </p>
     <div class="stage">
       <canvas
         key="{@showings} {pair.first.id} {pair.second.id}"
@@ -47,12 +53,6 @@ pub view Courtship(pair: Pair) {
       </button>
     </div>
     <Score pair={pair} beats={@beats} playing={@playing}/>
-    <p class="verdict" class.willing={@is_willing} role="status">
-      <strong>
-        if @is_willing { "They pair." } else { "They refuse." }
-      </strong>
-      " {pair.differences().with_noun("difference", "differences")}, with {game.current.temperament.allowed} allowed."
-    </p>
   </div>
 }
 

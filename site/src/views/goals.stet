@@ -11,7 +11,7 @@ pub view Goals() {
   live needed = game.current.temperament.allowed + 1
   live ends_progress = match @ends.closest() {
     some(pair) => "{pair.differences()} apart, {@needed} needed"
-    none => "They haven’t met yet"
+    none => "Yet to meet"
   }
 
   <ul class="goals" aria-label="Goals">

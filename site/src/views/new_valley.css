@@ -2,7 +2,7 @@
 
 .temperaments button {
   display: grid;
-  align-content: start;
+  place-content: start;
   gap: 0.1rem;
   padding: 0.7rem 0.9rem;
   border: 1.5px solid var(--rule);
