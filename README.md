@@ -54,7 +54,7 @@ Some of these proofs cover only calls that return without a panic.
 - Heredity, who visits whom, how large a brood may be and where it ends up.
 - The forecast and the advice. A player who follows the advice, and favors the ducks that differ most, has completed the ring on every seed that was tried.
 
-The sounds are only tested to play without an error. The scenery and the dances were checked by eye.
+The sounds are only tested to play without an error. How the scenery and the ducks look was checked by eye.
 
 ## The code
 

@@ -94,3 +94,12 @@ test "clicking at random breaks nothing" {
   tab.reload()
   expect tab.count(css(".signpost")) == 7
 }
+
+test "ducks that were chosen are let go when another tab plays on" {
+  tab = open_game(valley_of(two_ponds))
+  for name in ["Mabel", "Otto"] { tab.click(name) }
+  expect tab.count(css(".verdict")) == 1
+  tab.store(:local, "valley", json.encode(valley_of(["", "", "", "ssss ssss"])))
+  wait(200ms)
+  expect tab.count(css(".verdict")) == 0
+}

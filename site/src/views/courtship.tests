@@ -11,10 +11,22 @@ fn introduce(routines: Str) -> BrowserTab {
   tab
 }
 
-// The color just below the middle of the sign that ends the dance.
-fn sign_color(tab: BrowserTab) -> TestColor {
+fn stage_color(tab: BrowserTab, x: F64, y: F64) -> TestColor {
   scale = tab.bounding_box(css(".stage canvas")).width / 400.0
-  tab.color_at(css(".stage canvas"), 200.0 * scale, 32.0 * scale)
+  tab.color_at(css(".stage canvas"), x * scale, y * scale)
+}
+
+// The color just below the middle of the sign between the dancers.
+fn sign_color(tab: BrowserTab) -> TestColor { stage_color(tab, 200.0, 32.0) }
+
+// Whether the left duck's orange head is up, a cross is showing, and the right duck's head is up.
+fn tableau(tab: BrowserTab) -> List<Bool> {
+  colors = [
+    stage_color(tab, 120.0, 48.0),
+    stage_color(tab, 200.0, 40.0),
+    stage_color(tab, 280.0, 48.0),
+  ]
+  colors.map(color => color.r > color.g + 40)
 }
 
 test "a refusal marks each added, dropped and changed move where it is" {
@@ -49,4 +61,14 @@ test "a dance with all three moves plays to its end with the sound on" {
   expect sign_color(tab) == TestColor { r: 0xec, g: 0x5f, b: 0x86, a: 255 }
   tab.click("Sound is on")
   expect tab.is_visible("Sound is off")
+}
+
+test "each duck dances its own move, and a cross shows only while they differ" {
+  tab = introduce("bbbb bwbb")
+  tab.set_frame_rate(30)
+  tab.click("Play it again")
+  wait(400ms)
+  expect tableau(tab) == [false, false, false]
+  wait(700ms)
+  expect tableau(tab) == [false, true, true]
 }

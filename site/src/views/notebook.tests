@@ -34,7 +34,9 @@ test "a visitor's refusal is reported, and can be replayed" {
     tab.click(target)
   }
 
-  expect tab.count(css(".entries li")) == 1
+  // With this seed, Mabel is the one who goes visiting.
+  expect tab.texts(css(".entries span, .entries small"))
+    == ["Pip refused Mabel", "Season 1, from Home Pond to Willow Pool"]
   tab.click(css(".entries .refused button"))
   expect tab.texts(css("dialog .score li")) == ["", "changed", "changed", "changed"]
 }
