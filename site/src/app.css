@@ -24,6 +24,7 @@ h1 { margin: 0; font-size: 1.7rem; }
 /* The panel scrolls by itself, so the map always stays in view. */
 aside {
   contain: size;
+  min-height: min(100dvh - 4rem, 43rem);
   overflow-y: auto;
   display: flex;
   flex-direction: column;
@@ -43,5 +44,5 @@ aside {
   h1 { font-size: 1.4rem; }
   header { column-gap: 0.4rem; font-size: 0.8rem; }
   .tools button { padding-inline: 0.55rem; }
-  aside { contain: none; padding: 0.75rem 0.6rem; }
+  aside { contain: none; min-height: 0; padding: 0.75rem 0.6rem; }
 }
