@@ -151,16 +151,18 @@ fn Valley.end_season(edit self) {
 
 // A visitor that's accepted leaves one duckling behind, which is a plain blend of the two families.
 fn Valley.receive(edit self, visit: Visit, edit rng: Rng) {
+  spec couple = visit.couple(old @ring)
+
   // Every visit is noted, so no refusal is lost.
-  claim @notebook.last()?.pair == visit.pair and keeps(@notebook, old @notebook)
+  claim @notebook.last()?.pair == couple and keeps(@notebook, old @notebook)
 
   // A stranger leaves no trace in any pond, and a visitor changes only the pond that it visits.
-  claim will_pair(visit.pair.first, visit.pair.second, @temperament) or @ring == old @ring
+  claim will_pair(couple.first, couple.second, @temperament) or @ring == old @ring
   claim every pond: Place {
     pond == visit.to or @ring.ducks(pond) == (old @ring).ducks(pond)
   }
 
-  Visit { from, to, pair } = visit
+  (from, to, pair) = (visit.from, visit.to, visit.couple(@ring))
   var ducklings = List<Duck>()
   if will_pair(pair.first, pair.second, @temperament) {
     routine = heredity.blend(pair.first.routine, pair.second.routine, edit rng)

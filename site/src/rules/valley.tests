@@ -88,3 +88,31 @@ test "three visitors fly in a full valley, and never crowd out a new brood" (see
   expect game.last_visits().size == 3
   expect [100, 101, 102].all(id => ids_at(game, :reed_marsh).has(id))
 }
+
+// Each of last season's visits, as the ids of the visitor and its host.
+fn visiting_ids(game: Valley) -> List<(Size, Size)> {
+  game.last_visits().map(visit => (visit.pair.first.id, visit.pair.second.id))
+}
+
+// Lets a clutch go in a full Home Pond, whose ducks' ids are 2 to 6.
+fn after_crowded_season(seed: u32) -> Valley {
+  var game = valley_of(["", "", "bbbb bbbb", "bbbb bbbb bbbb bbbb bbbb", "bbbb bbbb"], seed: seed)
+  game.court(:home, Pair { first: dancer(2, "bbbb"), second: dancer(3, "bbbb") })
+  game.release()
+  game
+}
+
+test "the eldest duck stands in for a visitor that has flown off to make room" {
+  // Duck 2 was to make the second visit, but the first one's duckling took its place.
+  game = after_crowded_season(7)
+  expect ids_at(game, :home) == [3, 4, 5, 6, 105]
+  expect visiting_ids(game) == [(8, 6), (3, 0)]
+}
+
+test "a duck that has flown off is neither the next visitor nor the next host" {
+  game = after_crowded_season(u32(each(0..100)))
+  [first, second] = game.last_visits() else panic("three ponds exchange two visitors")
+  if first.to == :home {
+    expect second.pair.first.id != 2 and second.pair.second.id != 2
+  }
+}

@@ -1,5 +1,6 @@
 // Each season a few ducks fly to a neighboring pond, and court whoever they meet there.
 import random { Rng }
+import ./duck { Duck }
 import ./place { Place }
 import ./ring { Pair, Ring }
 
@@ -20,4 +21,17 @@ pub fn plan(ponds: Ring, edit rng: Rng) -> List<Visit> {
   }
 
   rng.sample(possible, visits_a_season)
+}
+
+// The two ducks who court when the visit's turn comes. One that was planned may have flown off by
+// then, to make room for an earlier visitor's duckling. The eldest in its pond stands in for it.
+pub fn Visit.couple(self, ponds: Ring) -> Pair {
+  Pair {
+    first: or_eldest(@pair.first, ponds.ducks(@from)),
+    second: or_eldest(@pair.second, ponds.ducks(@to)),
+  }
+}
+
+fn or_eldest(planned: Duck, residents: [Duck]) -> Duck {
+  if residents.has(planned) { planned } else { residents[0] }
 }
