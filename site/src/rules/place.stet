@@ -16,11 +16,24 @@ pub table Place | title: Str    | side: Side? {
 pub Place is Json
 
 // The next pond around the mountain. The ring closes where the east end meets the west.
-pub fn Place.next(self) -> Place { Place.all[(Int(self) + 1) % Place.all.size] }
+pub fn Place.next(self) -> Place {
+  claim if self == :east_end { result == :west_end } else { Int(result) == Int(self) + 1 }
+
+  Place.all[(Int(self) + 1) % Place.all.size]
+}
+
+pub spec fn are_neighbors(one: Place, other: Place) -> Bool {
+  one.next() == other or other.next() == one
+}
 
 // A brood stays where it hatched, or goes one pond along the chain. It never crosses between the
 // two ends, which have to be reached by their own sides of the mountain.
-pub fn Place.can_send_to(self, other: Place) -> Bool { (Int(self) - Int(other)).abs() <= 1 }
+pub fn Place.can_send_to(self, other: Place) -> Bool {
+  spec joins_the_ends = self is :west_end | :east_end and other is :west_end | :east_end
+  claim result == (self == other or (are_neighbors(self, other) and not joins_the_ends))
+
+  (Int(self) - Int(other)).abs() <= 1
+}
 
 claim not Place.west_end.can_send_to(:east_end) and not Place.east_end.can_send_to(:west_end)
 

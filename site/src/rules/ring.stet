@@ -39,8 +39,12 @@ pub fn Ring.displaced(self, place: Place, newcomers: Int) -> [Duck] {
   ducks[..max(0, ducks.size + newcomers - capacity)]
 }
 
+// Who is left once the eldest have flown off.
+pub spec fn five_youngest(ducks: [Duck]) -> [Duck] { ducks[max(0, ducks.size - 5)..] }
+
 pub fn Ring.admit(edit self, place: Place, newcomers: [Duck]) {
   require newcomers.size <= capacity
+  claim @ducks(place) == five_youngest(old @ducks(place) + newcomers)
   claim old @displaced(place, newcomers.size) + @ducks(place) == old @ducks(place) + newcomers
   claim every other: Place { other == place or @ducks(other) == (old self).ducks(other) }
 
