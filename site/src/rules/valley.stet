@@ -4,10 +4,11 @@ import random { Rng }
 import ./duck { Duck, Temperament, will_pair }
 import ./encounter { Encounter }
 import ./heredity
-import ./place { Place }
-import ./ring { Pair, Ring }
+import ./place { Place, are_neighbors }
+import ./ring { Pair, Ring, five_youngest }
 import ./routine { Routine }
-import ./visitors { Visit }
+import ./visit_specs { are_visits_of, follows, left_in, living_after, were_residents }
+import ./visitors { Visit, settled_borders }
 
 // It takes two to found a pond.
 pub const smallest_brood = 2
@@ -136,6 +137,20 @@ pub fn Valley.release(edit self) {
 
 fn Valley.end_season(edit self) {
   claim @nest is none and @season == old @season + 1 and keeps(@notebook, old @notebook)
+
+  // Every planned visit is received and noted, in turn.
+  claim any visitors.plan(ponds, _) returned planned {
+    ponds == old @ring and follows(@noted_since(old self), planned)
+  }
+
+  claim @noted_since(old self).size == min(3, settled_borders(old @ring))
+  claim are_visits_of(@noted_since(old self), old @season)
+  claim were_residents(@noted_since(old self), old @ring)
+  claim every pond: Place {
+    @ring.ducks(pond) == living_after(@noted_since(old self), old @ring, pond)
+      and left_in(pond, @noted_since(old self)).size <= 2
+  }
+
   claim if old @completed_in is none {
     @completed_in == if @ring.is_complete(@temperament) { some(old @season) } else { none }
   } else {
@@ -144,17 +159,61 @@ fn Valley.end_season(edit self) {
 
   @nest = none
   var rng = @luck()
-  for visit in visitors.plan(@ring, edit rng) { @receive(visit, edit rng) }
+  @receive_all(visitors.plan(@ring, edit rng), edit rng)
   if @completed_in is none and @ring.is_complete(@temperament) { @completed_in = @season }
   @season += 1
 }
 
+spec fn Valley.noted_since(self, earlier: Valley) -> [Encounter] {
+  @notebook[earlier.notebook.size..]
+}
+
+fn Valley.receive_all(edit self, planned: [Visit], edit rng: Rng) {
+  proved require every visit in planned {
+    are_neighbors(visit.from, visit.to)
+      and not @ring.ducks(visit.from).is_empty()
+      and not @ring.ducks(visit.to).is_empty()
+  }
+
+  claim keeps(@notebook, old @notebook) and follows(@noted_since(old self), planned)
+  claim are_visits_of(@noted_since(old self), @season)
+  claim were_residents(@noted_since(old self), old @ring)
+  claim every pond: Place {
+    @ring.ducks(pond) == living_after(@noted_since(old self), old @ring, pond)
+      and left_in(pond, @noted_since(old self)).size <= planned.count(visit => visit.to == pond)
+  }
+
+  spec var noted: [Encounter] = []
+  for done, visit in planned {
+    invariant @notebook == old @notebook + noted and follows(noted, planned[..done])
+    invariant are_visits_of(noted, @season)
+    invariant every pond: Place { @ring.ducks(pond) == living_after(noted, old @ring, pond) }
+    invariant were_residents(noted, old @ring)
+    invariant every pond: Place {
+      left_in(pond, noted).size <= planned[..done].count(earlier => earlier.to == pond)
+    }
+
+    @receive(visit, edit rng)
+    spec entry = @notebook[@notebook.size - 1]
+    proof visit_specs.one_more_visit(noted, entry, old @ring)
+    spec noted = noted + [entry]
+  }
+}
+
 // A visitor that's accepted leaves one duckling behind, which is a plain blend of the two families.
 fn Valley.receive(edit self, visit: Visit, edit rng: Rng) {
+  proved require not @ring.ducks(visit.from).is_empty() and not @ring.ducks(visit.to).is_empty()
   spec couple = visit.couple(old @ring)
 
   // Every visit is noted, so no refusal is lost.
-  claim @notebook.last()?.pair == couple and keeps(@notebook, old @notebook)
+  claim @notebook.last() is some(entry)
+    and @notebook == old @notebook + [entry]
+    and entry.pair == couple
+    and entry.from == visit.from
+    and entry.to == visit.to
+    and entry.season == @season
+    and entry.ducklings.size <= 1
+    and @ring.ducks(visit.to) == five_youngest((old @ring).ducks(visit.to) + entry.ducklings)
 
   // A stranger leaves no trace in any pond, and a visitor changes only the pond that it visits.
   claim will_pair(couple.first, couple.second, @temperament) or @ring == old @ring

@@ -57,6 +57,11 @@ pub fn plan(ponds: Ring, edit rng: Rng) -> List<Visit> {
 // The two ducks who court when the visit's turn comes. One that was planned may have flown off by
 // then, to make room for an earlier visitor's duckling. The eldest in its pond stands in for it.
 pub fn Visit.couple(self, ponds: Ring) -> Pair {
+  proved require not ponds.ducks(@from).is_empty() and not ponds.ducks(@to).is_empty()
+  claim ponds.ducks(@from).has(result.first) and ponds.ducks(@to).has(result.second)
+  claim if ponds.ducks(@from).has(@pair.first) { result.first == @pair.first }
+  claim if ponds.ducks(@to).has(@pair.second) { result.second == @pair.second }
+
   Pair {
     first: or_eldest(@pair.first, ponds.ducks(@from)),
     second: or_eldest(@pair.second, ponds.ducks(@to)),
