@@ -104,24 +104,48 @@ pub fn Valley.court(edit self, place: Place, pair: Pair) {
 
 // The nest's ducklings that have these ids.
 pub fn Valley.brood(self, ids: [Size]) -> List<Duck> {
+  claim every chosen in result {
+    @nest is some(nest) and nest.ducklings.has(chosen) and ids.has(chosen.id)
+  }
+
+  claim if @nest is some(nest) {
+    every duckling in nest.ducklings { result.has(duckling) == ids.has(duckling.id) }
+  }
+
   nest = @nest else return []
   nest.ducklings.filter(duckling => ids.has(duckling.id))
 }
 
 pub fn Valley.can_settle(self, ids: [Size], place: Place) -> Bool {
+  claim result
+    == (@nest is some(nest)
+      and nest.to.can_send_to(place)
+      and 2 <= nest.ducklings.count(duckling => ids.has(duckling.id)) <= 3)
+
   nest = @nest else return false
   nest.to.can_send_to(place) and smallest_brood <= @brood(ids).size <= largest_brood
 }
 
 // Moves the chosen ducklings into a pond, lets the rest fly away, and ends the season.
 pub fn Valley.settle(edit self, ids: [Size], place: Place) {
-  claim if old @can_settle(ids, place) {
-    @nest is none and @season == old @season + 1
-  } else {
-    identical(self, old self)
+  spec is_allowed = old @can_settle(ids, place)
+  spec chosen = old @brood(ids)
+  claim if is_allowed { @is_a_season_after(old self) } else { identical(self, old self) }
+  claim keeps(@notebook, old @notebook)
+
+  // Just the chosen ducklings arrive, in the chosen pond. Any other newcomer is a visitor's.
+  claim if is_allowed {
+    every pond: Place {
+      brood = if pond == place { chosen[..] } else { [] }
+      @ring.ducks(pond)
+        == five_youngest((old @ring).ducks(pond) + brood + left_in(pond, @noted_since(old self)))
+    }
   }
 
-  claim keeps(@notebook, old @notebook)
+  // The season's visitors never crowd out a duckling that the player has just chosen.
+  claim if is_allowed {
+    every duckling in chosen { @ring.ducks(place).has(duckling) }
+  }
 
   if not @can_settle(ids, place) { return }
   @ring.admit(place, @brood(ids))
@@ -131,30 +155,28 @@ pub fn Valley.settle(edit self, ids: [Size], place: Place) {
 // Lets the whole clutch fly away. That still takes the season, so a second try isn't free.
 pub fn Valley.release(edit self) {
   claim @nest is none and keeps(@notebook, old @notebook)
+  claim if old @nest is none { identical(self, old self) } else { @is_a_season_after(old self) }
+
+  // None of the clutch stays, so any newcomer is a visitor's.
+  claim every pond: Place {
+    @ring.ducks(pond) == living_after(@noted_since(old self), old @ring, pond)
+  }
 
   if @nest is not none { @end_season() }
 }
 
 fn Valley.end_season(edit self) {
-  claim @nest is none and @season == old @season + 1 and keeps(@notebook, old @notebook)
+  claim @is_a_season_after(old self)
 
   // Every planned visit is received and noted, in turn.
   claim any visitors.plan(ponds, _) returned planned {
     ponds == old @ring and follows(@noted_since(old self), planned)
   }
 
-  claim @noted_since(old self).size == min(3, settled_borders(old @ring))
-  claim are_visits_of(@noted_since(old self), old @season)
   claim were_residents(@noted_since(old self), old @ring)
   claim every pond: Place {
     @ring.ducks(pond) == living_after(@noted_since(old self), old @ring, pond)
       and left_in(pond, @noted_since(old self)).size <= 2
-  }
-
-  claim if old @completed_in is none {
-    @completed_in == if @ring.is_complete(@temperament) { some(old @season) } else { none }
-  } else {
-    @completed_in == old @completed_in
   }
 
   @nest = none
@@ -162,6 +184,22 @@ fn Valley.end_season(edit self) {
   @receive_all(visitors.plan(@ring, edit rng), edit rng)
   if @completed_in is none and @ring.is_complete(@temperament) { @completed_in = @season }
   @season += 1
+}
+
+// However a season ends, its visitors fly, and only then is the ring judged.
+spec fn Valley.is_a_season_after(self, earlier: Valley) -> Bool {
+  first_completed = if earlier.completed_in is none and @ring.is_complete(@temperament) {
+    some(earlier.season)
+  } else {
+    earlier.completed_in
+  }
+
+  @nest is none
+    and @season == earlier.season + 1
+    and keeps(@notebook, earlier.notebook)
+    and are_visits_of(@noted_since(earlier), earlier.season)
+    and @noted_since(earlier).size == min(3, settled_borders(@ring))
+    and @completed_in == first_completed
 }
 
 spec fn Valley.noted_since(self, earlier: Valley) -> [Encounter] {
