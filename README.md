@@ -33,7 +33,7 @@ Where the brief is silent, this page decides:
 - A pond holds five ducks, and the eldest fly off to make room. A brood never crosses between the two ends, though visitors do.
 - Up to three visitors fly each season. One that's welcome leaves a duckling, with no slips, in the pond that it visits.
 - Visits take turns, and only ducks that still live in their ponds court. If one has just flown off to make room for an earlier visitor's duckling, the eldest in its pond stands in.
-- A refusal takes no time, and is noted once if it's repeated in a season. A clutch takes the season even if you keep none of it. There's no undo, and a reload doesn't change your luck.
+- A refusal takes no time, and is noted once if it's repeated in a season, whichever duck is chosen first. A clutch takes the season even if you keep none of it. There's no undo, and a reload doesn't change your luck.
 - The ring is judged after the visitors, and you can play on once it's complete. If no pond holds a willing pair, the page says so, and suggests a new valley. That also starts a new notebook.
 
 ## What's proved

@@ -10,6 +10,8 @@ pub Pair is Json
 
 pub fn Pair.differences(self) -> Int { @first.differences(@second) }
 
+pub fn Pair.swapped(self) -> Pair { Pair { first: @second, second: @first } }
+
 // How a pond gets on with the next one, and the closest pair that the two hold.
 pub type Link = unsettled | linked(Pair) | parted(Pair)
 

@@ -78,15 +78,37 @@ pub fn Valley.can_court(self, place: Place, pair: Pair) -> Bool {
     and residents.has(pair.second)
 }
 
+// Whether these two ducks have refused each other in this pond this season, whichever asked.
+spec fn Valley.notes_refusal(self, place: Place, pair: Pair) -> Bool {
+  any entry in @notebook {
+    entry.is_refusal()
+      and entry.season == @season
+      and entry.from == place
+      and entry.to == place
+      and (entry.pair == pair or entry.pair == Pair { first: pair.second, second: pair.first })
+  }
+}
+
 // Introduces two ducks of one pond, who nest if they're willing. A refusal costs no time.
 pub fn Valley.court(edit self, place: Place, pair: Pair) {
   spec is_willing = will_pair(pair.first, pair.second, old @temperament)
-  claim if old @can_court(place, pair) {
-    (@nest is not none) == is_willing and any entry in @notebook { entry.pair == pair }
-  } else {
+  claim if not old @can_court(place, pair) {
     identical(self, old self)
+  } else if is_willing {
+    @nest is some(nest)
+      and @notebook == old @notebook + [nest]
+      and nest.pair == pair
+      and nest.season == @season
+      and nest.from == place
+      and nest.to == place
+      and nest.ducklings.size == 5
+  } else {
+    @nest is none and @notes_refusal(place, pair)
   }
 
+  // A refusal that's repeated in a season is noted once.
+  claim @notebook.size <= old @notebook.size + 1
+  claim if not is_willing and old @notes_refusal(place, pair) { identical(self, old self) }
   claim keeps(@notebook, old @notebook) and @ring == old @ring and @season == old @season
 
   if not @can_court(place, pair) { return }
@@ -97,9 +119,11 @@ pub fn Valley.court(edit self, place: Place, pair: Pair) {
     entry.ducklings = numbered(routines, @hatched)
     @hatched += routines.size
     @nest = entry
+  } else if @notebook.has(entry) or @notebook.has(Encounter { ..entry, pair: pair.swapped() }) {
+    return
   }
 
-  if not @notebook.has(entry) { @notebook.push(entry) }
+  @notebook.push(entry)
 }
 
 // The nest's ducklings that have these ids.

@@ -18,13 +18,27 @@ test "a new valley has a willing pair at home" (seed: u32, temperament: Temperam
   expect Place.all.map(pond => game.ring.ducks(pond).size) == [0, 0, 0, 4, 0, 0, 0]
 }
 
-test "a refusal is noted once however often it's tried, and makes no nest" {
+test "a refusal is noted once however often it's tried, in either order, and makes no nest" {
   var game = valley_of(["", "", "", "bbbb bsss"])
   pair = Pair { first: dancer(0, "bbbb"), second: dancer(1, "bsss") }
   game.court(:home, pair)
   game.court(:home, pair)
+  game.court(:home, Pair { first: pair.second, second: pair.first })
   expect game.nest is none
   expect game.notebook == [Encounter { season: 1, from: :home, to: :home, pair, ducklings: [] }]
+}
+
+test "a refusal is noted afresh with another partner, or in another season" {
+  var game = valley_of(["", "", "", "bbbb bbbb ssss"])
+  [pip, mabel, otto] = copy game.ring.ducks(:home) else panic("home has three ducks")
+  for (first, second) in [(pip, otto), (otto, mabel), (pip, mabel)] {
+    game.court(:home, Pair { first, second })
+  }
+
+  game.release()
+  game.court(:home, Pair { first: otto, second: pip })
+  expect game.notebook.map(entry => (entry.season, entry.pair.first.id, entry.pair.second.id))
+    == [(1, 0, 2), (1, 2, 1), (1, 0, 1), (2, 2, 0)]
 }
 
 test "a duck can't nest with itself, or with one from another pond" {
