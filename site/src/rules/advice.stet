@@ -22,6 +22,18 @@ const steps: List<(Place, Place)> = [
 ]
 
 pub fn advise(ponds: Ring, temperament: Temperament, season: Int) -> Advice {
+  claim (result == :complete) == ponds.is_complete(temperament)
+
+  // The player is told to give up exactly when there's a ring to finish and no pair to nest.
+  claim (result == :stuck)
+    == (not ponds.is_complete(temperament)
+      and every pond: Place { not can_breed(ponds.ducks(pond), temperament) })
+
+  // Any other advice can be followed.
+  claim if result.route() is some((from, to)) {
+    can_breed(ponds.ducks(from), temperament) and from.can_send_to(to)
+  }
+
   need = greatest_need(ponds, temperament, season)
   (nursery, _) = need.route() else return need
   breeding = Place.all.filter(pond => can_breed(ponds.ducks(pond), temperament))

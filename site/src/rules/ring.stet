@@ -118,6 +118,26 @@ pub fn Ring.is_complete(self, temperament: Temperament) -> Bool {
 
 // How many willing pairs a pond and the next one hold, which tells how safe their link is.
 pub fn Ring.link_strength(self, place: Place, temperament: Temperament) -> Int {
+  claim result == willing_pairs(@ducks(place), @ducks(place.next()), temperament)
+
+  // A badge never shows 0 on a ribbon, or more than 0 between strangers.
+  claim (result > 0) == (@link(place, temperament) is :linked(_))
+
   neighbors = @ducks(place.next())
+  proof willing_pairs_add_up(@ducks(place), neighbors, temperament)
   @ducks(place).sum(first => neighbors.count(second => will_pair(first, second, temperament)))
+}
+
+spec fn willing_pairs(these: [Duck], those: [Duck], temperament: Temperament) -> Int {
+  these.flat_map(first => those.filter(second => will_pair(first, second, temperament))).size
+}
+
+proof fn willing_pairs_add_up(these: [Duck], those: [Duck], temperament: Temperament) {
+  spec total = these.sum(first => those.count(second => will_pair(first, second, temperament)))
+  claim total == willing_pairs(these, those, temperament)
+  claim (total > 0) == hold_willing_pair(these, those, temperament)
+
+  if these.size > 0 {
+    willing_pairs_add_up(these[..these.size - 1], those, temperament)
+  }
 }

@@ -27,3 +27,12 @@ test "the eldest make room for newcomers" {
   ponds.admit(:west_end, [dancer(7, "ssss"), dancer(8, "ssss"), dancer(9, "ssss")])
   expect ponds.ducks(:west_end).map(resident => resident.id) == [2, 3, 7, 8, 9]
 }
+
+test "a link's strength counts every willing pair, up to all twenty-five" {
+  // The western ducks differ from the four eastern ones by 0, 1, 2, 4; 1, 0, 1, 3; and 4, 4, 4, 4.
+  ponds = ring_of(["bbbb bbbs wwww", "bbbb bbbs bbss ssss"])
+  expect Temperament.all.map(temperament => ponds.link_strength(:west_end, temperament))
+    == [5, 6, 7, 12]
+  expect ponds.link_strength(:reed_marsh, :smitten) == 0
+  expect ring_of(["bbbb bbbb bbbb bbbb bbbb"; 7]).link_strength(:east_end, :fussy) == 25
+}
