@@ -17,6 +17,10 @@ import ./views/pond_panel { PondPanel }
 import ./views/replay { ReplayDialog }
 import ./views/valley_map { ValleyMap }
 
+// The game is only saved by a move, which keeps the notebook, or by the "Start over" button.
+claim never uses Storage except [Storage.get, game.play, game.start_over]
+claim never uses game.start_over except [new_valley.StartOver]
+
 view Page() {
   <main>
     <header>

@@ -7,7 +7,7 @@ import ./rules/advice { advise }
 import ./rules/duck { Duck, Temperament, will_pair }
 import ./rules/place { Place }
 import ./rules/ring { Pair }
-import ./rules/valley { Valley, largest_brood }
+import ./rules/valley { Turn, Valley, largest_brood }
 
 // Everyone starts in the same valley.
 const first_seed = 1
@@ -76,10 +76,12 @@ pub fn toggle_suitor(suitor: Duck) {
   if not @can_hatch { court() }
 }
 
+// Every move is saved through here. The claims in app.stet rule out any other way.
+fn play(turn: Turn) { @saved.change(it => it.play(turn)) }
+
 fn court() {
   pair = @couple else return
-  place = @pond
-  @saved.change(it => it.court(place, pair))
+  play(:court(@pond, pair))
 }
 
 pub fn hatch() {
@@ -98,8 +100,8 @@ pub fn toggle_duckling(duckling: Duck) {
 }
 
 pub fn settle() {
-  (ids, place) = (@brood_ids, @destination)
-  @saved.change(it => it.settle(ids, place))
+  place = @destination
+  play(:settle(@brood_ids, place))
   @pond = place
   start_next_season()
 }
@@ -117,8 +119,7 @@ pub action release() {
     return
   }
 
-  // Another tab may have moved on to a new clutch while the question was up.
-  @saved.change(it => if it.nest == nest { it.release() })
+  play(:release(nest))
   start_next_season()
 }
 

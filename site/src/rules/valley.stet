@@ -29,6 +29,10 @@ pub type Valley {
   // Ducks have had ducklings exactly when the pairing rule allowed it.
   claim every entry in @notebook { entry.is_fair(@temperament) }
   claim if @nest is some(nest) { will_pair(nest.pair.first, nest.pair.second, @temperament) }
+  // No move, even one that's added later, loses an entry or changes the rule that it's replayed by.
+  claim every method {
+    keeps(@notebook, old @notebook) and @temperament == old @temperament
+  }
 
 pub Valley is Json
 
@@ -68,6 +72,21 @@ fn Valley.luck(self) -> Rng { random.stream(@seed, @hatched + @season) }
 // Whether the later notebook still has all of the earlier one.
 spec fn keeps(later: [Encounter], earlier: [Encounter]) -> Bool {
   later.size >= earlier.size and later[..earlier.size] == earlier
+}
+
+// All that a player can do to a valley.
+pub type Turn =
+  | court(Place, Pair)
+  | settle(ids: List<Size>, place: Place)
+  | release(nest: Encounter)
+
+pub fn Valley.play(edit self, turn: Turn) {
+  match turn {
+    :court(place, pair) => @court(place, pair)
+    :settle(ids, place) => @settle(ids, place)
+    // Another tab may have moved on to a new clutch since this one was shown.
+    :release(nest) => if @nest == nest { @release() }
+  }
 }
 
 pub fn Valley.can_court(self, place: Place, pair: Pair) -> Bool {

@@ -33,15 +33,20 @@ pub view NewValley(on.close) {
     </div>
     <footer>
       <button on.click={on.close()}>"Stay here"</button>
-      <button
-        class="primary"
-        on.click={
-          game.start_over(@chosen)
-          on.close()
-        }
-      >
-        "Start over"
-      </button>
+      <StartOver temperament={@chosen} on.start={on.close()}/>
     </footer>
   </dialog.Dialog>
+}
+
+// This is a view of its own so that a claim can name it as the only way to lose a notebook.
+view StartOver(temperament: Temperament, on.start) {
+  <button
+    class="primary"
+    on.click={
+      game.start_over(temperament)
+      on.start()
+    }
+  >
+    "Start over"
+  </button>
 }

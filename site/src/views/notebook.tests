@@ -1,5 +1,6 @@
-import test_tabs { css }
-import ../helpers { open_game }
+import test_tabs { BrowserTab, css, open_tab, wait }
+import ../art/point { at }
+import ../helpers { click_map, open_game }
 import ../rules/fixtures { valley_of }
 
 with test_tabs
@@ -45,4 +46,75 @@ test "an empty notebook says so" {
   tab = open_game(valley_of(["", "", "", "bbbb"]))
   tab.click("Notebook")
   expect tab.is_visible("Nobody has courted yet.")
+}
+
+// Each entry's headline and setting, with the latest first.
+fn read_notebook(tab: BrowserTab) -> List<Text> {
+  tab.click("Notebook")
+  lines = tab.texts(css("dialog .entries span, dialog .entries small"))
+  tab.click("Put it away")
+  lines
+}
+
+// Pip and Mabel live in Willow Pool, and Otto, Wren and Basil at home. Only Otto and Wren will
+// pair.
+const quarrelsome = ["", "", "bbbb bsss", "wwww wwww ssss"]
+
+test "two ducks that are clicked on the map have their refusal noted, once in either order" {
+  tab = open_game(valley_of(quarrelsome))
+  tab.set_reduced_motion(true)
+  wait(2s)
+  (pip, mabel, otto) = (at(132.0, 252.0), at(224.0, 242.0), at(445.0, 138.0))
+
+  // Otto lives in another pond, so choosing Pip lets him go.
+  for spot in [otto, pip] { click_map(tab, spot) }
+  expect tab.texts(css("#step-title, .duck[aria-pressed=true] .name")) == ["Willow Pool", "Pip"]
+  expect read_notebook(tab) == []
+  click_map(tab, mabel)
+  expect read_notebook(tab) == ["Mabel refused Pip", "Season 1, in Willow Pool"]
+
+  for spot in [pip, pip] { click_map(tab, spot) }
+  expect tab.texts(css(".dancers span")) == ["Mabel", "Pip"]
+  tab.reload()
+  expect read_notebook(tab) == ["Mabel refused Pip", "Season 1, in Willow Pool"]
+  for target in ["Notebook", "Replay: Mabel refused Pip"] { tab.click(target) }
+  expect tab.texts(css("dialog .score li")) == ["", "changed", "changed", "changed"]
+}
+
+test "a third duck's refusal is noted too, and a willing pair only once it nests" {
+  tab = open_game(valley_of(quarrelsome))
+  for name in ["Otto", "Wren"] { tab.click(name) }
+  expect read_notebook(tab) == []
+  tab.click("Basil")
+  expect read_notebook(tab) == ["Basil refused Otto", "Season 1, in Home Pond"]
+}
+
+test "the notebook outlasts backing out of a new valley, and goes with Start over" {
+  tab = open_game(valley_of(quarrelsome))
+  for target in ["Otto", "Basil", "New valley", css("dialog button", showing: "Up to 4")] {
+    tab.click(target)
+  }
+
+  tab.press("escape")
+  for target in ["New valley", "Stay here"] { tab.click(target) }
+  tab.reload()
+  expect read_notebook(tab) == ["Basil refused Otto", "Season 1, in Home Pond"]
+  for target in ["New valley", "Start over"] { tab.click(target) }
+  expect read_notebook(tab) == []
+}
+
+test "a tab that hasn't heard of another's refusal doesn't write over it" {
+  tab = open_game(valley_of(quarrelsome))
+  other = open_tab("/", browser: "other")
+  other.store(:local, "valley", tab.stored(:local, "valley"))
+  for target in ["Willow Pool", "Pip", "Mabel"] { other.click(target) }
+  tab.click("Otto")
+  tab.store(:local, "valley", other.stored(:local, "valley"), is_heard: false)
+  tab.click("Basil")
+  expect read_notebook(tab) == [
+    "Basil refused Otto",
+    "Season 1, in Home Pond",
+    "Mabel refused Pip",
+    "Season 1, in Willow Pool",
+  ]
 }
