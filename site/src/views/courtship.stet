@@ -2,9 +2,8 @@
 import browser
 import icons { Icon }
 import ../art/stage
-import ../game
 import ../rules/comparison { Beat, line_up }
-import ../rules/duck { will_pair }
+import ../rules/duck { Temperament, will_pair }
 import ../rules/ring { Pair }
 import ../rules/routine { Move }
 import ../sound
@@ -13,9 +12,9 @@ import ./moves { Tile }
 const beat_ms = 700.0
 
 // The answer is there from the start, so nobody has to sit through the dance to get on.
-pub view Courtship(pair: Pair) {
+pub view Courtship(pair: Pair, temperament: Temperament) {
   live beats = line_up(pair.first.routine, pair.second.routine)
-  live is_willing = will_pair(pair.first, pair.second, game.current.temperament)
+  live is_willing = will_pair(pair.first, pair.second, temperament)
   var showings = 0
   var playing: Int? = none
 
@@ -39,7 +38,7 @@ pub view Courtship(pair: Pair) {
       <strong>
         if @is_willing { "They pair." } else { "They refuse." }
       </strong>
-      " {pair.differences().with_noun("difference", "differences")}, with {game.current.temperament.allowed} allowed."
+      " {pair.differences().with_noun("difference", "differences")}, with {temperament.allowed} allowed."
     </p>
     <div class="stage">
       <canvas

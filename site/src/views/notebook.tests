@@ -118,3 +118,15 @@ test "a tab that hasn't heard of another's refusal doesn't write over it" {
     "Season 1, in Willow Pool",
   ]
 }
+
+test "an open replay keeps its verdict when another tab starts over with other ducks" {
+  tab = open_game(valley_of(quarrelsome))
+  for target in ["Otto", "Basil", "Notebook", "Replay: Basil refused Otto"] { tab.click(target) }
+  other = open_tab("/")
+  for target in ["New valley", css("dialog button", showing: "Up to 4"), "Start over"] {
+    other.click(target)
+  }
+
+  wait(200ms)
+  expect tab.texts(css("dialog .verdict")) == ["They refuse. 4 differences, with 2 allowed."]
+}

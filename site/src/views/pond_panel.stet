@@ -25,7 +25,7 @@ pub view PondPanel() {
       />
     }
     if game.couple is some(pair) {
-      <Courtship pair={pair}/>
+      <Courtship pair={pair} temperament={game.current.temperament}/>
       <footer>
         <button class="primary" disabled={not game.can_hatch} on.click={game.hatch()}>
           "Hatch their clutch"

@@ -1,19 +1,24 @@
 // A dialog that plays one courtship large.
 import widgets/dialog
+import ../game
+import ../rules/duck { Temperament }
 import ../rules/ring { Pair }
 import ./courtship { Courtship }
 
-data Replay { title: Text, caption: Text, pair: Pair }
+// It keeps its own temperament, since another tab may start a new valley while it's open.
+data Replay { title: Text, caption: Text, pair: Pair, temperament: Temperament }
 
 var showing: Replay? = none
 
-pub fn show(title: Str, caption: Str, pair: Pair) { @showing = Replay { title, caption, pair } }
+pub fn show(title: Str, caption: Str, pair: Pair) {
+  @showing = Replay { title, caption, pair, temperament: game.current.temperament }
+}
 
 pub view ReplayDialog() {
   if @showing is some(replay) {
     <dialog.Dialog class="roomy" aria-label={replay.title} on.close={@showing = none}>
       <hgroup><h2>{replay.title}</h2><p>{replay.caption}</p></hgroup>
-      <Courtship pair={replay.pair}/>
+      <Courtship pair={replay.pair} temperament={replay.temperament}/>
       <footer><button autofocus on.click={@showing = none}>"Close"</button></footer>
     </dialog.Dialog>
   }
