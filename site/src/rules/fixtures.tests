@@ -1,5 +1,5 @@
 import ./advice { advise, distance_to, far_tip }
-import ./duck { Duck }
+import ./duck { Duck, Temperament }
 import ./place { Place }
 import ./ring { Pair, Ring }
 import ./valley { Valley }
@@ -30,10 +30,15 @@ pub fn ring_of(ponds: [Str]) -> Ring {
   filled
 }
 
-// A first season with choosy ducks in these ponds. The next duckling to hatch has the id 100.
-pub fn valley_of(ponds: [Str], seed: u32 = 1) -> Valley {
-  Valley.with_ducks(seed, :choosy, ring_of(ponds), 100)
+// A first season with ducks in these ponds. The next duckling to hatch has the id 100.
+pub fn valley_of(ponds: [Str], seed: u32 = 1, temperament: Temperament = :choosy) -> Valley {
+  Valley.with_ducks(seed, temperament, ring_of(ponds), 100)
 }
+
+// Each temperament and the differences that it allows, written out apart from the game's own table.
+pub const limits: List<(Temperament, Int)> = [
+  (:fussy, 1), (:choosy, 2), (:easygoing, 3), (:smitten, 4),
+]
 
 // Plays a season as advised, choosing the ducks that differ most from the mountain's other side.
 pub fn follow_advice(edit game: Valley) {

@@ -1,7 +1,10 @@
 import json
-import test_tabs { BrowserTab, TestColor, css, wait }
+import test_tabs { BrowserTab, TestColor, css, in_row, wait }
 import ../helpers { map_color, open_game }
-import ../rules/fixtures { valley_of }
+import ../rules/comparison { distance }
+import ../rules/duck { Temperament }
+import ../rules/fixtures { follow_advice, limits, valley_of }
+import ../rules/valley { Valley }
 
 with test_tabs
 
@@ -41,4 +44,94 @@ test "a badge plays the closest pair of its two ponds" {
   tab.press("escape")
   tab.click("Reed Marsh and Willow Pool are strangers")
   expect tab.texts(css("dialog .score li")) == ["changed", "changed", "", "changed"]
+}
+
+// Two of these routines differ by as many moves as their numbers of splashes do. So from the west,
+// the closest pairs differ by 1, 2, 3, 4, 5 and 0, and the two ends by 3.
+const ladder = [
+  "bbbbbbbb bbbbbbbb",
+  "sbbbbbbb sbbbbbbb sbbbbbbb",
+  "sssbbbbb",
+  "ssssssbb sssssssb",
+  "ssbbbbbb",
+  "sssssssb ssssssss",
+  "sssbbbbb sssssssb",
+]
+
+test "each temperament has its own ribbons, badges and goals in the same ponds" {
+  (temperament, badges, links, ends, are_parted) = each(
+    (Temperament.fussy, "6 0 0 0 0 2 0", "2 of 6 links", "3 apart, 2 needed", true),
+    (Temperament.choosy, "6 3 0 0 0 2 0", "3 of 6 links", "3 apart, 3 needed", true),
+    (Temperament.easygoing, "6 3 1 0 0 2 2", "4 of 6 links", "3 apart, 4 needed", false),
+    (Temperament.smitten, "6 3 2 1 0 3 2", "5 of 6 links", "3 apart, 5 needed", false),
+  )
+  tab = open_game(valley_of(ladder, temperament: temperament))
+  counts = tab.texts(css(".trail"))
+  expect counts.join(" ") == badges
+  expect ribbons(tab) == Place.all.filter(pond => counts[Int(pond)] != "0")
+  expect tab.texts(css(".goals small")) == ["7 of 7 ponds", links, ends]
+  expect tab.count(css(".goals .met", showing: "Part the two ends"))
+    == if are_parted { 1 } else { 0 }
+}
+
+test "a badge between two full ponds counts up to twenty-five" {
+  tab = open_game(valley_of([
+    "bbbb bbbb bbbb bbbb bbbb",
+    "bbbb bbbb bbbb bbbb bbbb",
+    "bbbb bbbb ssss",
+  ]))
+  expect tab.texts(css(".trail")) == ["25", "10"]
+  tab.hover("Sunset Bay and Reed Marsh are linked")
+  wait(1s)
+  expect tab.is_visible("25 willing pairs. Click to watch the closest two ducks.")
+}
+
+// How far apart each duck of a pond is from each one in the next.
+fn gaps_after(saved: Valley, at: Int) -> List<Int> {
+  (here, there) = (saved.ring.ducks(Place.all[at]), saved.ring.ducks(Place.all[(at + 1) % 7]))
+  here.flat_map(first => there.map(second => distance(first.routine, second.routine)))
+}
+
+// Works out the whole map from the ducks' routines, without asking the ring for its links.
+fn expect_map(tab: BrowserTab, saved: Valley, allowed: Int) {
+  var badges = List<Text>(), hearts = List<Text>(), linked = List<Place>()
+  for at, pond in Place.all {
+    gaps = gaps_after(saved, at)
+    willing = gaps.count(gap => gap <= allowed)
+    if not gaps.is_empty() { badges.push("{willing}") }
+    if willing > 0 {
+      hearts.push("{willing}")
+      linked.push(pond)
+    }
+  }
+
+  expect ribbons(tab) == linked
+  expect tab.texts(css(".trail")) == badges
+  expect tab.texts(css(".trail.linked[aria-label$='are linked']")) == hearts
+  expect tab.count(css(".trail.parted[aria-label$='are strangers']")) == badges.size - hearts.size
+
+  settled = Place.all.count(pond => saved.ring.ducks(pond).size > 0)
+  chain = linked.count(pond => pond != :east_end)
+  apart = gaps_after(saved, 6).min()
+  ends = if apart is some(gap) { "{gap} apart, {allowed + 1} needed" } else { "Yet to meet" }
+  expect tab.texts(css(".goals small")) == ["{settled} of 7 ponds", "{chain} of 6 links", ends]
+
+  is_met = [settled == 7, chain == 6, (apart else 0) > allowed]
+  for at, goal in ["Settle the ring", "Link the neighbors", "Part the two ends"] {
+    expect tab.name_of(in_row(goal, css(".tick"))) == if is_met[at] { "Done" } else { "To do" }
+  }
+}
+
+test "the map is right in every season of a game, for each temperament" {
+  set_time_limit(120s)
+  (temperament, allowed) = limits[each(0..4)]
+  var saved = Valley(3, temperament)
+  tab = open_game(saved)
+  expect_map(tab, saved, allowed)
+  while saved.completed_in is none {
+    follow_advice(edit saved)
+    tab.store(:local, "valley", json.encode(saved))
+    wait(400ms)
+    expect_map(tab, saved, allowed)
+  }
 }
