@@ -1,6 +1,9 @@
 import json
 import test_tabs { BrowserTab, TestColor, css, open_blank_tab, wait }
 import ./art/point { Point }
+import ./rules/comparison { distance }
+import ./rules/fixtures { initials_of }
+import ./rules/ring { Pair }
 import ./rules/valley { Valley }
 
 // Opens the page on a saved game, with few frames so that waiting is cheap.
@@ -35,4 +38,37 @@ pub fn tiles_in(tab: BrowserTab, selector: Str) -> Text {
   }
 
   initials
+}
+
+// Expects a dialog to show this pair's refusal: both routines in full, with each difference marked.
+pub fn expect_refusal(tab: BrowserTab, pair: Pair, allowed: Int) {
+  gap = distance(pair.first.routine, pair.second.routine)
+  expect tab.texts(css("dialog .verdict"))
+    == ["They refuse. {gap} differences, with {allowed} allowed."]
+  expect tab.texts(css("dialog .dancers span")) == [pair.first.name(), pair.second.name()]
+
+  var top = "", bottom = "", marks = List<Text>()
+  for column in 1..=tab.count(css("dialog .score li")) {
+    // An n is for "no move".
+    tiles = tiles_in(tab, "dialog .score li:nth-child({column})")
+    (upper, lower) = (tiles[0], tiles[1])
+    if upper != 'n' { top.push(upper) }
+    if lower != 'n' { bottom.push(lower) }
+    marks.push(
+      if upper == lower {
+        ""
+      } else if upper == 'n' {
+        "added"
+      } else if lower == 'n' {
+        "dropped"
+      } else {
+        "changed"
+      }
+    )
+  }
+
+  expect (top, bottom) == (initials_of(pair.first.routine), initials_of(pair.second.routine))
+  expect tab.texts(css("dialog .score li")) == marks
+  expect tab.texts(css("dialog .score .different")) == marks.filter(mark => mark != "")
+  expect marks.count(mark => mark != "") == gap
 }

@@ -1,5 +1,4 @@
-import ./fixtures { dancer, follow_advice, ring_of }
-import ./valley { Valley }
+import ./fixtures { completed_valley, dancer, ring_of }
 
 fn advice_for(ponds: [Str]) -> Advice { advise(ring_of(ponds), :choosy, 1) }
 
@@ -29,11 +28,7 @@ test "ducks are measured against the furthest settled pond on the other side" {
 }
 
 test "following the advice completes the ring" (seed: u32, temperament: Temperament) {
-  var game = Valley(seed, temperament)
-  for _ in 0..200 {
-    if game.completed_in is none { follow_advice(edit game) }
-  }
-
+  game = completed_valley(seed, temperament)
   expect game.completed_in == game.season - 1 and game.ring.is_complete(temperament)
   ids = Place.all.flat_map(pond => game.ring.ducks(pond).map(resident => resident.id))
   expect Set.of(ids).size == ids.size

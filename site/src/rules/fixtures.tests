@@ -15,6 +15,8 @@ pub fn moves(initials: Str) -> List<Move> {
   })
 }
 
+pub fn initials_of(dance: [Move]) -> Text { dance.map(move => move.name.first_bytes(1)).join("") }
+
 pub fn dancer(id: Size, initials: Str) -> Duck { Duck { id, routine: moves(initials) } }
 
 // Fills the ponds from west to east. Each text has a pond's routines, and ids count up from 0.
@@ -51,6 +53,16 @@ pub fn follow_advice(edit game: Valley) {
   nest = copy game.nest else panic("the advice was to nest where no pair will")
   ranked = nest.ducklings.sorted_by(duckling => -strangeness(ponds, to, duckling))
   game.settle(ranked[..3].map(duckling => duckling.id), to)
+}
+
+// A game in which the advice was followed until the ring was complete.
+pub fn completed_valley(seed: u32, temperament: Temperament) -> Valley {
+  var game = Valley(seed, temperament)
+  for _ in 0..200 {
+    if game.completed_in is none { follow_advice(edit game) }
+  }
+
+  game
 }
 
 fn strangeness(ponds: Ring, destination: Place, candidate: Duck) -> Int {

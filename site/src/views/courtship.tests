@@ -1,6 +1,6 @@
 import test_tabs { BrowserTab, TestColor, css, wait }
 import ../helpers { open_game, tiles_in }
-import ../rules/fixtures { valley_of }
+import ../rules/fixtures { limits, valley_of }
 
 with test_tabs
 
@@ -71,4 +71,21 @@ test "each duck dances its own move, and a cross shows only while they differ" {
   expect tableau(tab) == [false, false, false]
   wait(700ms)
   expect tableau(tab) == [false, true, true]
+}
+
+test "each temperament pairs at its own limit, and refuses at one more" {
+  (temperament, allowed) = limits[each(0..4)]
+  (at_limit, past_limit) =
+    ("s".repeat(allowed).pad_end(6, fill: 'b'), "w".repeat(allowed + 1).pad_end(6, fill: 'b'))
+  tab = open_game(
+    valley_of(["", "", "", "bbbbbb {at_limit} {past_limit}"], temperament: temperament)
+  )
+  for name in ["Pip", "Mabel"] { tab.click(name) }
+  expect tab.texts(css(".verdict strong")) == ["They pair."]
+    and tab.is_enabled("Hatch their clutch")
+  expect tab.count(css(".different")) == allowed
+  tab.click("Otto")
+  expect tab.texts(css(".verdict"))
+    == ["They refuse. {allowed + 1} differences, with {allowed} allowed."]
+  expect tab.count(css(".different")) == allowed + 1 and tab.is_disabled("Hatch their clutch")
 }

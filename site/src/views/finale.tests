@@ -1,7 +1,8 @@
 import test_tabs { BrowserTab, css }
-import ../helpers { open_game }
+import ../helpers { expect_refusal, open_game, tiles_in }
 import ../rules/advice { advise }
-import ../rules/fixtures { follow_advice }
+import ../rules/fixtures { completed_valley, follow_advice, initials_of, limits }
+import ../rules/ring { Pair }
 import ../rules/valley { Valley }
 
 // Plays a season on the model, and then makes the same choices on the page.
@@ -41,4 +42,24 @@ test "a whole game can be played to its finale" with test_tabs {
   tab.reload()
   for target in ["See your ring", "Try another valley", "Start over"] { tab.click(target) }
   expect tab.texts(css("#season")) == ["Season 1"]
+}
+
+test "the finale shows each pond's youngest duck, and the ends' closest pair" with test_tabs {
+  (temperament, allowed) = limits[each(0..4)]
+  saved = completed_valley(3, temperament)
+  tab = open_game(saved)
+  tab.click("See your ring")
+  expect tab.texts(css("dialog h2")) == ["A ring species, in {saved.season - 1} seasons!"]
+  expect tab.texts(css(".parade li")) == [
+    "Sunset Bay", "Reed Marsh", "Willow Pool", "Home Pond", "Alder Tarn", "Lily Mere",
+    "Sunrise Bay",
+  ]
+  for at, pond in Place.all {
+    youngest = saved.ring.ducks(pond).max_by(resident => resident.id) else panic("it's settled")
+    expect tiles_in(tab, ".parade li:nth-child({at + 1}) .tiles") == initials_of(youngest.routine)
+  }
+
+  (east, west) = (saved.ring.ducks(:east_end), saved.ring.ducks(:west_end))
+  pairs = east.flat_map(first => west.map(second => Pair { first, second }))
+  expect_refusal(tab, pairs.min_by(pair => pair.differences()) else panic("they've met"), allowed)
 }

@@ -1,7 +1,7 @@
 import test_tabs { BrowserTab, css, open_tab, wait }
 import ../art/point { at }
-import ../helpers { click_map, open_game }
-import ../rules/fixtures { valley_of }
+import ../helpers { click_map, expect_refusal, open_game }
+import ../rules/fixtures { follow_advice, limits, valley_of }
 
 with test_tabs
 
@@ -129,4 +129,24 @@ test "an open replay keeps its verdict when another tab starts over with other d
 
   wait(200ms)
   expect tab.texts(css("dialog .verdict")) == ["They refuse. 4 differences, with 2 allowed."]
+}
+
+test "every refusal of a game is listed and replayed with its marks, for each temperament" {
+  set_time_limit(120s)
+  (temperament, allowed) = limits[each(0..4)]
+  ponds = ["bbbbb", "wswsws", "bwbwbwbw", "ssssssss bwsb bwsb", "wwww wwww", "sbbsbbs", "wwsswwss"]
+  var saved = valley_of(ponds, temperament: temperament)
+  for _ in 0..3 { follow_advice(edit saved) }
+  refusals = saved.notebook.filter(entry => entry.pair.differences() > allowed).reversed()
+  expect refusals.size >= 5
+
+  tab = open_game(saved)
+  for target in ["Notebook", "Only refusals"] { tab.click(target) }
+  expect tab.texts(css("dialog .entries span"))
+    == refusals.map(entry => "{entry.pair.second.name()} refused {entry.pair.first.name()}")
+  for at, entry in refusals {
+    tab.click(css("dialog .entries li:nth-child({at + 1}) button"))
+    expect_refusal(tab, entry.pair, allowed)
+    tab.click("Close")
+  }
 }
