@@ -29,3 +29,13 @@ test "a clutch has two faithful ducklings, and none strays far" (parent: Routine
   strayed = clutch(parent, parent, edit rng).map(child => distance(parent, child))
   expect strayed is [0, 0, 1, 1, 0..=2]
 }
+
+test "the last duckling of a clutch can stray by two moves" {
+  var rng = random.new(1), strayed = Set<Int>()
+  parent = moves("bbwwss")
+  for _ in 0..20 {
+    strayed.add(distance(parent, clutch(parent, parent, edit rng)[4]))
+  }
+
+  expect strayed.has(2)
+}

@@ -1,4 +1,4 @@
-import ./fixtures { dancer, ring_of, valley_of }
+import ./fixtures { dancer, initials_of, ring_of, valley_of }
 
 // A valley whose only two ducks have nested at home. Their ducklings' ids are 100 to 104.
 fn nesting() -> Valley {
@@ -129,4 +129,53 @@ test "a duck that has flown off is neither the next visitor nor the next host" {
   if first.to == :home {
     expect second.pair.first.id != 2 and second.pair.second.id != 2
   }
+}
+
+test "a clutch, and a visitor's duckling, take after both parents" {
+  var hatched = Set<Text>(), left = Set<Text>()
+  for seed in 0..60 {
+    game = after_idle_season(["", "", "", "bbbb bbss"], u32(seed))
+    for duckling in game.notebook[0].ducklings[..2] { hatched.add(initials_of(duckling.routine)) }
+    for visit in after_idle_season(["", "", "", "bbbb bbbb", "bbss"], u32(seed)).last_visits() {
+      left.add("{visit.to.name} {initials_of(visit.ducklings[0].routine)}")
+    }
+  }
+
+  blends: List<Text> = ["bbbb", "bbbs", "bbsb", "bbss"]
+  expect hatched == Set.of(blends)
+  expect left == Set.of(blends.flat_map(blend => ["home {blend}", "alder_tarn {blend}"]))
+}
+
+// Takes any turn that the page could offer, wise or not.
+fn any_turn(game: Valley, edit rng: Rng) -> Turn {
+  if game.nest is some(nest) {
+    if rng.chance(0.2) { return :release(nest) }
+    ids = rng.sample(nest.ducklings, rng.between(2, 3)).map(duckling => duckling.id)
+    return :settle(ids, rng.choice(nest.to.destinations()) else panic("a brood can stay"))
+  }
+
+  settled = Place.all.filter(pond => not game.ring.ducks(pond).is_empty())
+  place = rng.choice(settled) else panic("home is settled")
+  [first, second] = rng.sample(game.ring.ducks(place), 2) else panic("it takes two to found a pond")
+  :court(place, Pair { first, second })
+}
+
+test "in any game, each duck has its own id, and saving changes nothing" (
+  seed: u32,
+  temperament: Temperament,
+) {
+  var game = Valley(seed, temperament), rng = random.new(seed)
+  for _ in 0..30 { game.play(any_turn(game, edit rng)) }
+  var reloaded = json.decode<Valley>(json.encode(game))
+  for _ in 0..30 {
+    turn = any_turn(game, edit rng)
+    game.play(turn)
+    reloaded.play(turn)
+  }
+
+  expect reloaded == game
+
+  // The four founders come first.
+  ids = game.notebook.flat_map(entry => entry.ducklings.map(duckling => duckling.id))
+  expect ids == List.filled_by(ids.size, at => 4 + at)
 }

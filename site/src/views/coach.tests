@@ -10,3 +10,9 @@ test "the coach leads to a break, and the brood is aimed across it" with test_ta
     == ["On to Sunset Bay", "Stay in Reed Marsh", "Back to Willow Pool"]
   expect tab.texts(css(".destinations [aria-pressed=true]")) == ["On to Sunset Bay"]
 }
+
+test "the coach says when no pond holds a willing pair" with test_tabs {
+  tab = open_game(valley_of(["", "", "bbbb wwww", "bbbb ssss"]))
+  expect tab.texts(css(".coach"))
+    == ["No pond holds a willing pair, so no more ducklings can hatch. Try a new valley."]
+}

@@ -1,7 +1,7 @@
 import test_tabs { BrowserTab, css }
 import ../helpers { expect_refusal, open_game, tiles_in }
 import ../rules/advice { advise }
-import ../rules/fixtures { completed_valley, follow_advice, initials_of, limits }
+import ../rules/fixtures { completed_valley, follow_advice, initials_of, limits, valley_of }
 import ../rules/ring { Pair }
 import ../rules/valley { Valley }
 
@@ -62,4 +62,17 @@ test "the finale shows each pond's youngest duck, and the ends' closest pair" wi
   (east, west) = (saved.ring.ducks(:east_end), saved.ring.ducks(:west_end))
   pairs = east.flat_map(first => west.map(second => Pair { first, second }))
   expect_refusal(tab, pairs.min_by(pair => pair.differences()) else panic("they've met"), allowed)
+}
+
+test "a complete ring can be played on, and isn't celebrated a second time" with test_tabs {
+  // Wren and Basil live at home. The ring is only judged once a season ends.
+  tab = open_game(valley_of(["bbbb", "bbbs", "bbbs", "bbss bbss", "bsss", "bsss", "ssss"]))
+  idle_season = ["Wren", "Basil", "Hatch their clutch", "Keep none", "Let them go"]
+  for target in idle_season { tab.click(target) }
+  expect tab.has_text(css("dialog h2"), "A ring species, in 1 season")
+  tab.click("Watch them swim")
+  for target in idle_season { tab.click(target) }
+  expect tab.texts(css("#season")) == ["Season 3"] and tab.count(css("dialog")) == 0
+  tab.click("See your ring")
+  expect tab.has_text(css("dialog h2"), "A ring species, in 1 season")
 }
