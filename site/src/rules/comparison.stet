@@ -93,6 +93,7 @@ pub fn distance(first: [Move], second: [Move]) -> Int {
 
 // Lines two routines up beat by beat, with as few differences as there can be.
 pub fn line_up(first: [Move], second: [Move]) -> List<Beat> {
+  claim never panics except ["deep recursion"]
   claim lines_up(result, first, second)
   claim result.count(beat => beat.is_difference()) == distance(first, second)
   claim every beat in result { beat.is_difference() == (beat.first() != beat.second()) }

@@ -94,6 +94,7 @@ pub spec fn hold_willing_pair(these: [Duck], those: [Duck], temperament: Tempera
 
 // The link from a pond to the next one.
 pub fn Ring.link(self, place: Place, temperament: Temperament) -> Link {
+  claim never panics except ["deep recursion"]
   claim (result is :linked(_))
     == hold_willing_pair(@ducks(place), @ducks(place.next()), temperament)
   claim (result is :unsettled) == (@ducks(place).is_empty() or @ducks(place.next()).is_empty())
