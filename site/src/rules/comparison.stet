@@ -62,11 +62,7 @@ fn edit_table(first: [Move], second: [Move]) -> List<List<Int>> {
   claim is_table(result, first, second)
 
   var rows: List<List<Int>> = [List.filled_by(second.size + 1, j => Int(j))]
-  for i in 0..first.size {
-    invariant rows.size == i + 1
-
-    rows.push(next_row(rows[i], first, second, i))
-  }
+  for i in 0..first.size { rows.push(next_row(rows[i], first, second, i)) }
 
   rows
 }

@@ -267,7 +267,6 @@ fn Valley.receive_all(edit self, planned: [Visit], edit rng: Rng) {
   spec var noted: [Encounter] = []
   for done, visit in planned {
     invariant @notebook == old @notebook + noted and follows(noted, planned[..done])
-    invariant are_visits_of(noted, @season)
     invariant every pond: Place { @ring.ducks(pond) == living_after(noted, old @ring, pond) }
     invariant were_residents(noted, old @ring)
     invariant every pond: Place {

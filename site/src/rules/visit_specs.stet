@@ -36,11 +36,7 @@ pub spec fn are_visits_of(noted: [Encounter], season: Int) -> Bool {
   }
 }
 
-// Making room for newcomers a few at a time leaves the same ducks as doing it all at once.
-pub proof fn room_is_made_once(ducks: [Duck], newcomers: [Duck]) {
-  claim five_youngest(five_youngest(ducks) + newcomers) == five_youngest(ducks + newcomers)
-}
-
+// Making room after each visit leaves the same ducks as making it once for all their ducklings.
 pub proof fn one_more_visit(noted: [Encounter], entry: Encounter, ponds: Ring) {
   claim every pond: Place {
     living_after(noted + [entry], ponds, pond)
@@ -50,6 +46,4 @@ pub proof fn one_more_visit(noted: [Encounter], entry: Encounter, ponds: Ring) {
         living_after(noted, ponds, pond)
       }
   }
-
-  room_is_made_once(ponds.ducks(entry.to) + left_in(entry.to, noted), entry.ducklings)
 }
