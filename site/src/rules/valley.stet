@@ -90,6 +90,10 @@ pub fn Valley.play(edit self, turn: Turn) {
 }
 
 pub fn Valley.can_court(self, place: Place, pair: Pair) -> Bool {
+  // Any two ducks of a pond may court, unless a clutch is waiting.
+  spec are_residents = every suitor in [pair.first, pair.second] { @ring.ducks(place).has(suitor) }
+  claim result == (are_residents and pair.first != pair.second and @nest is none)
+
   residents = @ring.ducks(place)
   @nest is none
     and pair.first != pair.second
