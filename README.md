@@ -32,30 +32,59 @@ Where the brief is silent, this page decides:
 - A duckling keeps the moves that its parents share, and takes each of the others from either one. In each clutch, two ducklings then slip by one move, and one slips twice.
 - A pond holds five ducks, and the eldest fly off to make room. A brood never crosses between the two ends, though visitors do.
 - Up to three visitors fly each season. One that's welcome leaves a duckling, with no slips, in the pond that it visits.
-- Visits take turns, and only ducks that still live in their ponds court. If one has just flown off to make room for an earlier visitor's duckling, the eldest in its pond stands in.
+- Visits take turns, and only ducks that still live in their ponds court. If one has just flown off to make room for an earlier visitor's duckling, the eldest in its pond stands in. The map acts out a season's visits all at once, and leaves out a visitor that has since flown off, so the notebook is the full record.
 - A refusal takes no time, and is noted once if it's repeated in a season, whichever duck is chosen first. A clutch takes the season even if you keep none of it. There's no undo, and a reload doesn't change your luck.
-- The ring is judged after the visitors, and you can play on once it's complete. If no pond holds a willing pair, the page says so, and suggests a new valley. That also starts a new notebook.
+- The ring is judged after the visitors, and you can play on once it's complete. If it isn't complete and no pond holds a willing pair, the page says so, and suggests a new valley. That also starts a new notebook.
+- A save that can't be read, or that breaks the pairing rule, is set aside, and the page starts from the first valley.
 
 ## What's proved
 
+**Pairing**
+
 - The count of differences is the least that any lining up of two routines can give. It's the same whichever duck asks.
 - The lining up that a replay is given spells out both routines, and marks just the beats where they differ. Two ducks are willing exactly when there are no more marks than are allowed.
-- A nest always has willing parents, and a courtship in the notebook has ducklings exactly if its pair was willing. A refused visitor changes no pond.
-- When two ducks of a pond court, or a visitor is received, that pair is in the notebook afterward. Courting, settling and letting a clutch go never remove or alter an entry.
-- A link is worked out as linked exactly when the two ponds hold a willing pair, and the pair that it gives is their closest.
-- The ring is complete exactly when all six links of the chain hold and the two ends have no willing pair.
-- No pond has more than five ducks, and taking in newcomers never leaves one with fewer than it had.
+- A nest always has willing parents, and a courtship in the notebook has ducklings exactly if its pair was willing.
 
-Some of these proofs cover only calls that return without a panic.
+**Links**
+
+- Each pond's neighbors are the ones on either side of it, and the two ends are each other's.
+- A link is worked out as linked exactly when the two ponds hold a willing pair, and the pair that it gives is their closest.
+- The number that a badge is given counts those willing pairs, and is above 0 exactly when the ponds are linked.
+- The ring is complete exactly when all six links of the chain hold and the two ends have no willing pair.
+
+**A season**
+
+- Any two ducks of a pond may court while no clutch is waiting, and a willing pair gets five ducklings.
+- A brood is accepted exactly when it's two or three of those, for their own pond or the next along the chain. Just those ducklings arrive, in just that pond, and that season's visitors can't crowd them out. Letting a clutch go leaves none of it.
+- Either way the season ends, and there's a visit between each two settled neighbors, up to three in all. Every visit that's planned is received and noted, and both of its ducks live in their ponds when they court.
+- A welcome visitor leaves one duckling in the pond that it visits, and a refused one changes no pond. Each pond then holds the five youngest of its own ducks and those newcomers, or all of them if there are fewer. The ring is judged after that.
+- The advice is to give up exactly when the ring isn't complete and no pond holds a willing pair. Where it says to nest, there's a willing pair, and their brood can go where it says.
+
+**The notebook**
+
+- When two ducks of a pond court, they're in the notebook afterward, with the season and the pond. Repeating a refusal in that season, in either order, changes nothing.
+- No method of a valley removes or alters an entry, or changes the temperament that it's replayed by.
+- The page only saves a game through `play` in game.stet, or from the "Start over" button. The compiler checks that for every handler.
+
+## Where the proofs stop
+
+- They end at the values that the rules give. That a click makes the right move, and that the page draws what it's given, are only tested. So is the one line of `play`, which hands a move to the saved valley.
+- They cover calls that return without a panic. Lining up two routines and finding a link are also proved not to panic, short of running out of stack.
+- Keeping the notebook is up to the browser. It can be cleared or full, and if two tabs save within a few milliseconds, one move may be lost.
+
+## What's checked at run time
+
+A saved game is checked as it's read: seven ponds of at most five ducks, routines of four to eight moves, and a nest and a notebook that keep the pairing rule. Nothing else about it is, so a save that's edited by hand could give two ducks one id.
 
 ## What's only tested
 
-- What the page shows: the ribbons on the canvas, the counts, the lists, the marks in a replay, and a whole game played by clicks. Also reloading, a second tab, a damaged save and a phone's width.
-- How many differences each kind of duck allows, and which ponds are neighbors.
-- Heredity, who visits whom, how large a brood may be and where it ends up.
-- The forecast and the advice. A player who follows the advice, and favors the ducks that differ most, has completed the ring on every seed that was tried.
+- What the page shows. For all four temperaments, tests read back the ribbons, badges and goals in every season of a whole game, the finale's row of ducks, and the marks in a notebook's replays. The lists, and a whole game played by clicks, are tested with choosy ducks.
+- That choosing two ducks who refuse, in the list or on the map, puts them in the notebook. Also reloading, a second tab, a damaged save and a phone's width.
+- How many differences each kind of duck allows.
+- Heredity, that the eldest is the one who stands in, that each duck has its own id, and that a reload doesn't change your luck.
+- The forecast, and whether the advice is good. A player who follows it, and favors the ducks that differ most, has completed the ring on every seed that was tried.
 
-The sounds are only tested to play without an error. How the scenery and the ducks look was checked by eye.
+The sounds are only tested to play without an error. How the scenery and the ducks look was checked by eye, and nothing checks that the visitors are picked with even odds.
 
 ## The code
 
