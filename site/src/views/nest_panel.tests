@@ -1,7 +1,9 @@
+import json
 import test_tabs { BrowserTab, css, open_tab, wait }
 import ../art/point { at }
 import ../helpers { click_map, open_game, tiles_in }
-import ../rules/fixtures { valley_of }
+import ../rules/fixtures { dancer, valley_of }
+import ../rules/ring { Pair }
 
 with test_tabs
 
@@ -66,6 +68,21 @@ test "a question that's left open can't throw away a later clutch from another t
   wait(200ms)
   tab.click("Let them go")
   expect tab.texts(css("#season, #step-title")) == ["Season 2", "Opal 2 and Posy 2’s clutch"]
+}
+
+test "a tab that slept through a new valley can't settle ducklings that it never showed" {
+  tab = hatch_at_home()
+  for name in clutch[..2] { tab.click(name) }
+
+  // Every valley numbers its ducklings alike, so this clutch has the same ids.
+  var newer = valley_of(["", "", "", "ssss ssss"])
+  newer.court(:home, Pair { first: dancer(0, "ssss"), second: dancer(1, "ssss") })
+  tab.store(:local, "valley", json.encode(newer), is_heard: false)
+  tab.click("Settle them in Willow Pool")
+  expect tab.texts(css("#season, #step-title")) == ["Season 1", "Pip and Mabel’s clutch"]
+  expect tiles_in(tab, "[aria-label='Opal 2'] .tiles") == "ssss"
+  expect tab.count(css(".duck[aria-pressed=true]")) == 0
+  expect tab.stored(:local, "valley") == json.encode(newer)
 }
 
 test "on a still map, clicking a duckling chooses it and doesn't change where it's going" {
