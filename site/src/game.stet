@@ -100,8 +100,9 @@ pub fn toggle_duckling(duckling: Duck) {
 }
 
 pub fn settle() {
+  nest = @current.nest else return
   place = @destination
-  play(:settle(@brood_ids, place))
+  play(:settle(nest, @brood_ids, place))
   @pond = place
   start_next_season()
 }

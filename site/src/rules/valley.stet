@@ -74,16 +74,51 @@ spec fn keeps(later: [Encounter], earlier: [Encounter]) -> Bool {
   later.size >= earlier.size and later[..earlier.size] == earlier
 }
 
-// All that a player can do to a valley.
+// All that a player can do to a valley. A `nest` is the clutch that they were shown.
 pub type Turn =
   | court(Place, Pair)
-  | settle(ids: List<Size>, place: Place)
+  | settle(nest: Encounter, ids: List<Size>, place: Place)
   | release(nest: Encounter)
 
+// Whether the player saw this duck, and chose to send it to this pond.
+spec fn Turn.sends(self, duckling: Duck, pond: Place) -> Bool {
+  self is :settle(nest, ids, place)
+    and nest.ducklings.has(duckling)
+    and ids.has(duckling.id)
+    and pond == place
+}
+
+// A turn may have been chosen from an older valley than this, or from another one altogether.
 pub fn Valley.play(edit self, turn: Turn) {
+  // No duck moves into a pond unless the player sent it there, or it's a visitor's duckling.
+  claim every pond: Place {
+    every resident in @ring.ducks(pond) {
+      (old @ring).ducks(pond).has(resident)
+        or turn.sends(resident, pond)
+        or (@season > old @season and left_in(pond, @noted_since(old self)).has(resident))
+    }
+  }
+
+  // No clutch is lost, and no season passes, by a choice that was made about another clutch.
+  claim if (old @nest is not none and @nest != old @nest) or @season != old @season {
+    turn is :settle(nest, _, _) | :release(nest) and old @nest == nest
+  }
+
+  // A turn that fits the valley is taken.
+  claim match turn {
+    :court(place, pair) => if old @can_court(place, pair) {
+      @nest?.pair == pair or @notes_refusal(place, pair)
+    }
+    :settle(nest, ids, place) => if old @nest == nest and old @can_settle(ids, place) {
+      @is_a_season_after(old self)
+        and every duckling in old @brood(ids) { @ring.ducks(place).has(duckling) }
+    }
+    :release(nest) => if old @nest == nest { @is_a_season_after(old self) }
+  }
+
   match turn {
     :court(place, pair) => @court(place, pair)
-    :settle(ids, place) => @settle(ids, place)
+    :settle(_, ids, place) => @settle(ids, place)
     // Another tab may have moved on to a new clutch since this one was shown.
     :release(nest) => if @nest == nest { @release() }
   }

@@ -151,7 +151,7 @@ fn any_turn(game: Valley, edit rng: Rng) -> Turn {
   if game.nest is some(nest) {
     if rng.chance(0.2) { return :release(nest) }
     ids = rng.sample(nest.ducklings, rng.between(2, 3)).map(duckling => duckling.id)
-    return :settle(ids, rng.choice(nest.to.destinations()) else panic("a brood can stay"))
+    return :settle(nest, ids, rng.choice(nest.to.destinations()) else panic("a brood can stay"))
   }
 
   settled = Place.all.filter(pond => not game.ring.ducks(pond).is_empty())
