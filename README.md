@@ -58,6 +58,7 @@ Where the brief is silent, this page decides:
 - A brood is accepted exactly when it's two or three of those, for their own pond or the next along the chain. Just those ducklings arrive, in just that pond, and that season's visitors can't crowd them out. Letting a clutch go leaves none of it.
 - Either way the season ends, and there's a visit between each two settled neighbors, up to three in all. Every visit that's planned is received and noted, and both of its ducks live in their ponds when they court.
 - A welcome visitor leaves one duckling in the pond that it visits, and a refused one changes no pond. Each pond then holds the five youngest of its own ducks and those newcomers, or all of them if there are fewer. The ring is judged after that.
+- A choice that was made about one clutch never settles or lets go of another, even if a second tab has played on or started a new valley.
 - The advice is to give up exactly when the ring isn't complete and no pond holds a willing pair. Where it says to nest, there's a willing pair, and their brood can go where it says.
 
 **The notebook**

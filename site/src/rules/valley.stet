@@ -88,7 +88,7 @@ spec fn Turn.sends(self, duckling: Duck, pond: Place) -> Bool {
     and pond == place
 }
 
-// A turn may have been chosen from an older valley than this, or from another one altogether.
+// Another tab may have played on, or started a new valley, since the turn's choices were shown.
 pub fn Valley.play(edit self, turn: Turn) {
   // No duck moves into a pond unless the player sent it there, or it's a visitor's duckling.
   claim every pond: Place {
@@ -118,8 +118,7 @@ pub fn Valley.play(edit self, turn: Turn) {
 
   match turn {
     :court(place, pair) => @court(place, pair)
-    :settle(_, ids, place) => @settle(ids, place)
-    // Another tab may have moved on to a new clutch since this one was shown.
+    :settle(nest, ids, place) => if @nest == nest { @settle(ids, place) }
     :release(nest) => if @nest == nest { @release() }
   }
 }
