@@ -78,6 +78,20 @@ test "a saved game that breaks the rules is set aside" {
   expect tab.texts(css(".duck .name")) == ["Pip", "Mabel", "Otto", "Wren"]
 }
 
+test "a saved game whose ducks or seasons are misnumbered is set aside" {
+  (sound, damaged) = each(
+    (`"id":2`, `"id":1`),
+    (`"hatched":100`, `"hatched":2`),
+    (`"season":1`, `"season":-3`),
+    (`"season":1`, `"season":9223372036854775807`),
+  )
+  saved = valley_of(two_ponds)
+  tab = open_game(saved)
+  tab.store(:local, "valley", json.encode(saved).replace(sound, damaged))
+  tab.reload()
+  expect tab.texts(css("#season, .duck .name")) == ["Season 1", "Pip", "Mabel", "Otto", "Wren"]
+}
+
 test "the longest routines fit a phone" {
   tab = open_game(valley_of(["", "", "bbbbwwww bbbbwwss", "ssss"]))
   tab.resize(360, 700)
