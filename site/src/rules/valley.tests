@@ -179,3 +179,30 @@ test "in any game, each duck has its own id, and saving changes nothing" (
   ids = game.notebook.flat_map(entry => entry.ducklings.map(duckling => duckling.id))
   expect ids == List.filled_by(ids.size, at => 4 + at)
 }
+
+// Changes one of the numbers in a save, as a slip of the hand might.
+fn with_number_changed(save: Str, number: Int, edit rng: Rng) -> Text {
+  var parts: List<Text> = save.split(':').list().map(part => "{part}")
+  numeric = List.filled_by(parts.size, at => at).filter(at => parts[at][0].is_digit())
+  at = rng.choice(numeric) else panic("a save has numbers")
+  parts[at] = "{number}{parts[at][parts[at].bytes.skip(0, digits)..]}"
+  parts.join(":")
+}
+
+const digits = ascii_set("0123456789")
+
+test "any save that's accepted has seasons that count up, and ducks that can be told apart" (
+  seed: u32,
+) {
+  var original = Valley(seed, :choosy), rng = random.new(seed)
+  for _ in 0..rng.below(8) { original.play(any_turn(original, edit rng)) }
+  save = with_number_changed(json.encode(original), rng.between(-2, 20), edit rng)
+  var game = json.try_decode<Valley>(save) else return
+  for _ in 0..6 {
+    ids = Place.all.flat_map(pond => ids_at(game, pond))
+      + (game.nest?.ducklings else []).map(duckling => duckling.id)
+    expect Set.of(ids).size == ids.size
+    expect 1 <= game.season <= 1 + game.notebook.size
+    game.play(any_turn(game, edit rng))
+  }
+}
