@@ -35,7 +35,7 @@ Where the brief is silent, this page decides:
 - Visits take turns, and only ducks that still live in their ponds court. If one has just flown off to make room for an earlier visitor's duckling, the eldest in its pond stands in. The map acts out a season's visits all at once, and leaves out a visitor that has since flown off, so the notebook is the full record.
 - A refusal takes no time, and is noted once if it's repeated in a season, whichever duck is chosen first. A clutch takes the season even if you keep none of it. There's no undo, and a reload doesn't change your luck.
 - The ring is judged after the visitors, and you can play on once it's complete. If it isn't complete and no pond holds a willing pair, the page says so, and suggests a new valley. That also starts a new notebook.
-- A save that can't be read, or that breaks the pairing rule, is set aside, and the page starts from the first valley.
+- A save that can't be read, or that fails the checks below, is set aside, and the page starts from the first valley.
 
 ## What's proved
 
@@ -58,6 +58,7 @@ Where the brief is silent, this page decides:
 - A brood is accepted exactly when it's two or three of those, for their own pond or the next along the chain. Just those ducklings arrive, in just that pond, and that season's visitors can't crowd them out. Letting a clutch go leaves none of it.
 - Either way the season ends, and there's a visit between each two settled neighbors, up to three in all. Every visit that's planned is received and noted, and both of its ducks live in their ponds when they court.
 - A welcome visitor leaves one duckling in the pond that it visits, and a refused one changes no pond. Each pond then holds the five youngest of its own ducks and those newcomers, or all of them if there are fewer. The ring is judged after that.
+- No two ducks in the ponds or the nest share an id.
 - A choice that was made about one clutch never settles or lets go of another, even if a second tab has played on or started a new valley.
 - The advice is to give up exactly when the ring isn't complete and no pond holds a willing pair. Where it says to nest, there's a willing pair, and their brood can go where it says.
 
@@ -75,14 +76,14 @@ Where the brief is silent, this page decides:
 
 ## What's checked at run time
 
-A saved game is checked as it's read: seven ponds of at most five ducks, routines of four to eight moves, and a nest and a notebook that keep the pairing rule. Nothing else about it is, so a save that's edited by hand could give two ducks one id.
+A saved game is checked as it's read: seven ponds of at most five ducks, routines of four to eight moves, a nest and a notebook that keep the pairing rule, an id of its own for each duck in the valley, and no more seasons than the notebook can account for. A save that's edited by hand can pass those and still tell of a game that never happened.
 
 ## What's only tested
 
 - What the page shows. For all four temperaments, tests read back the ribbons, badges and goals in every season of a whole game, the finale's row of ducks, and the marks in a notebook's replays. The lists, and a whole game played by clicks, are tested with choosy ducks.
 - That choosing two ducks who refuse, in the list or on the map, puts them in the notebook. Also reloading, a second tab, a damaged save and a phone's width.
 - How many differences each kind of duck allows.
-- Heredity, that the eldest is the one who stands in, that each duck has its own id, and that a reload doesn't change your luck.
+- Heredity, that the eldest is the one who stands in, that an id isn't used again once its duck has flown off, and that a reload doesn't change your luck.
 - The forecast, and whether the advice is good. A player who follows it, and favors the ducks that differ most, has completed the ring on every seed that was tried.
 
 The sounds are only tested to play without an error. How the scenery and the ducks look was checked by eye, and nothing checks that the visitors are picked with even odds.

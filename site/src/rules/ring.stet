@@ -33,6 +33,29 @@ pub fn Ring.new() -> Ring { Ring { ponds: List.filled(Place.all.size, List<Duck>
 
 pub fn Ring.ducks(self, place: Place) -> [Duck] { @ponds[Int(place)] }
 
+// A save is checked against these as it's read, and that can't run `every pond: Place`.
+pub spec fn Ring.has_distinct_ids(self) -> Bool {
+  every one in Place.all {
+    are_distinct(@ducks(one)) and every other in Place.all {
+      one == other or every first in @ducks(one) {
+        every second in @ducks(other) { first.id != second.id }
+      }
+    }
+  }
+}
+
+pub spec fn are_distinct(ducks: [Duck]) -> Bool {
+  every later in 0..ducks.size {
+    every earlier in 0..later { ducks[earlier].id != ducks[later].id }
+  }
+}
+
+pub spec fn Ring.has_ids_below(self, limit: Int) -> Bool {
+  every pond in Place.all {
+    every resident in @ducks(pond) { resident.id < limit }
+  }
+}
+
 // The eldest ducks, who'd fly off to make room for this many newcomers.
 pub fn Ring.displaced(self, place: Place, newcomers: Int) -> [Duck] {
   require newcomers <= capacity

@@ -5,7 +5,7 @@ import ./duck { Duck, Temperament, will_pair }
 import ./encounter { Encounter }
 import ./heredity
 import ./place { Place, are_neighbors }
-import ./ring { Pair, Ring, five_youngest }
+import ./ring { Pair, Ring, are_distinct, five_youngest }
 import ./routine { Routine }
 import ./visit_specs { are_visits_of, follows, left_in, living_after, were_residents }
 import ./visitors { Visit, settled_borders }
@@ -29,6 +29,15 @@ pub type Valley {
   // Ducks have had ducklings exactly when the pairing rule allowed it.
   claim every entry in @notebook { entry.is_fair(@temperament) }
   claim if @nest is some(nest) { will_pair(nest.pair.first, nest.pair.second, @temperament) }
+  // No two ducks in the valley share an id, and none has an id that's yet to be given out.
+  claim @ring.has_distinct_ids() and @ring.has_ids_below(@hatched)
+  claim if @nest is some(nest) {
+    are_distinct(nest.ducklings) and every duckling in nest.ducklings {
+      duckling.id < @hatched and @ring.has_ids_below(duckling.id)
+    }
+  }
+  // Seasons count from 1, and each takes a clutch, which is noted.
+  claim 1 <= @season <= @notebook.size + if @nest is none { 1 } else { 0 }
   // No move, even one that's added later, loses an entry or changes the rule that it's replayed by.
   claim every method {
     keeps(@notebook, old @notebook) and @temperament == old @temperament
@@ -43,13 +52,14 @@ pub fn Valley.new(seed: u32, temperament: Temperament) -> Valley {
   Valley.with_ducks(seed, temperament, ponds, founders.size)
 }
 
-// Every duck in the ponds should have an id below `hatched`.
 pub fn Valley.with_ducks(
   seed: u32,
   temperament: Temperament,
   take ponds: Ring,
   hatched: Size,
 ) -> Valley {
+  proved require ponds.has_distinct_ids() and ponds.has_ids_below(hatched)
+
   Valley {
     seed,
     temperament,
@@ -230,6 +240,7 @@ pub fn Valley.settle(edit self, ids: [Size], place: Place) {
 
   if not @can_settle(ids, place) { return }
   @ring.admit(place, @brood(ids))
+  @nest = none
   @end_season()
 }
 
@@ -243,10 +254,13 @@ pub fn Valley.release(edit self) {
     @ring.ducks(pond) == living_after(@noted_since(old self), old @ring, pond)
   }
 
-  if @nest is not none { @end_season() }
+  if @nest is none { return }
+  @nest = none
+  @end_season()
 }
 
 fn Valley.end_season(edit self) {
+  proved require @nest is none and @season <= @notebook.size
   claim @is_a_season_after(old self)
 
   // Every planned visit is received and noted, in turn.
@@ -260,7 +274,6 @@ fn Valley.end_season(edit self) {
       and left_in(pond, @noted_since(old self)).size <= 2
   }
 
-  @nest = none
   var rng = @luck()
   @receive_all(visitors.plan(@ring, edit rng), edit rng)
   if @completed_in is none and @ring.is_complete(@temperament) { @completed_in = @season }
@@ -288,6 +301,7 @@ spec fn Valley.noted_since(self, earlier: Valley) -> [Encounter] {
 }
 
 fn Valley.receive_all(edit self, planned: [Visit], edit rng: Rng) {
+  proved require @nest is none
   proved require every visit in planned {
     are_neighbors(visit.from, visit.to)
       and not @ring.ducks(visit.from).is_empty()
@@ -320,6 +334,7 @@ fn Valley.receive_all(edit self, planned: [Visit], edit rng: Rng) {
 
 // A visitor that's accepted leaves one duckling behind, which is a plain blend of the two families.
 fn Valley.receive(edit self, visit: Visit, edit rng: Rng) {
+  proved require @nest is none
   proved require not @ring.ducks(visit.from).is_empty() and not @ring.ducks(visit.to).is_empty()
   spec couple = visit.couple(old @ring)
 
