@@ -92,6 +92,19 @@ test "a saved game whose ducks or seasons are misnumbered is set aside" {
   expect tab.texts(css("#season, .duck .name")) == ["Season 1", "Pip", "Mabel", "Otto", "Wren"]
 }
 
+test "the player is told of a save that can't be read, and it's kept when they play on" {
+  tab = open_game(valley_of(two_ponds))
+  expect tab.count(css("aside [role=alert]")) == 0
+  tab.store(:local, "valley", "nonsense")
+  tab.reload()
+  expect tab.texts(css("aside [role=alert]"))
+    == ["Your saved valley couldn’t be read, so this is a new one."]
+
+  for target in ["Pip", "Otto", "Hatch their clutch"] { tab.click(target) }
+  expect tab.count(css("aside [role=alert]")) == 0
+  expect tab.stored(:local, "valley.unread") == "nonsense"
+}
+
 test "the longest routines fit a phone" {
   tab = open_game(valley_of(["", "", "bbbbwwww bbbbwwss", "ssss"]))
   tab.resize(360, 700)
