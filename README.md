@@ -35,7 +35,7 @@ Where the brief is silent, this page decides:
 - Visits take turns, and only ducks that still live in their ponds court. If one has just flown off to make room for an earlier visitor's duckling, the eldest in its pond stands in. The map acts out a season's visits all at once, and leaves out a visitor that has since flown off, so the notebook is the full record.
 - A refusal takes no time, and is noted once if it's repeated in a season, whichever duck is chosen first. A clutch takes the season even if you keep none of it. There's no undo, and a reload doesn't change your luck.
 - The ring is judged after the visitors, and you can play on once it's complete. If it isn't complete and no pond holds a willing pair, the page says so, and suggests a new valley. That also starts a new notebook.
-- A save that can't be read, or that fails the checks below, is set aside, and the page starts from the first valley.
+- A save that can't be read, or that fails the checks below, is set aside. The page says so, and starts from the first valley. At the next move, the old text is copied to the storage key "valley.unread".
 
 ## What's proved
 

@@ -35,6 +35,8 @@ aside {
   background: var(--sheet);
 }
 
+.alert { margin: 0; }
+
 @container (max-width: 69rem) {
   .label { display: none; }
 }

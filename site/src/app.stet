@@ -49,6 +49,11 @@ view Page() {
       <Goals/>
     </div>
     <aside>
+      if game.is_save_unreadable {
+        <p class="alert warning" role="alert">
+          "Your saved valley couldn’t be read, so this is a new one."
+        </p>
+      }
       <Coach/>
       if game.current.nest is some(nest) { <NestPanel nest={nest}/> } else { <PondPanel/> }
     </aside>

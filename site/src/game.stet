@@ -15,6 +15,7 @@ const first_seed = 1
 live saved = storage.slot("valley", Valley(first_seed, :choosy), on.outside_change: catch_up())
 
 pub live current = @saved.value
+pub live is_save_unreadable = @saved.is_unreadable
 pub live next_move = advise(@current.ring, @current.temperament, @current.season)
 
 // The link from each pond to the next, in the order of `Place.all`.
