@@ -56,10 +56,19 @@ fn in_file(pond: Place, rank: Int, time: F64) -> Point {
   center(pond).moved(100.0 * angle.cos(), 54.0 * angle.sin())
 }
 
-// Moves each visitor to the near side of the pond that it's visiting.
+// A visitor lands on the near side of the pond that it's visiting.
+fn landing(visit: Encounter) -> Point { center(visit.to).toward(center(visit.from), 0.1) }
+
 pub fn send_visitors(edit cues: List<Cue>, visits: [Encounter]) {
+  // Every visitor is on the map, and only where it courts.
+  claim every visit in visits {
+    cues.any(cue => cue.duck == visit.pair.first) and every cue in cues {
+      cue.duck != visit.pair.first or identical(cue.position, landing(visit))
+    }
+  }
+
   for edit cue in cues {
     visit = visits.first_where(trip => trip.pair.first == cue.duck) else continue
-    cue.position = center(visit.to).toward(center(visit.from), 0.1)
+    cue.position = landing(visit)
   }
 }
