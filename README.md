@@ -32,7 +32,7 @@ Where the brief is silent, this page decides:
 - A duckling keeps the moves that its parents share, and takes each of the others from either one. In each clutch, two ducklings then slip by one move, and one slips twice.
 - A pond holds five ducks, and the eldest fly off to make room. A brood never crosses between the two ends, though visitors do.
 - Up to three visitors fly each season. One that's welcome leaves a duckling, with no slips, in the pond that it visits.
-- Visits take turns, and only ducks that still live in their ponds court. If one has just flown off to make room for an earlier visitor's duckling, the eldest in its pond stands in. The map acts out a season's visits all at once, and leaves out a visitor that has since flown off, so the notebook is the full record.
+- Visits take turns, and only ducks that still live in their ponds court. If one has just flown off to make room for an earlier visitor's duckling, the eldest in its pond stands in. The map acts out a season's visits together, except that a duck with two to make flies home between them.
 - A refusal takes no time, and is noted once if it's repeated in a season, whichever duck is chosen first. A clutch takes the season even if you keep none of it. There's no undo, and a reload doesn't change your luck.
 - The ring is judged after the visitors, and you can play on once it's complete. If it isn't complete and no pond holds a willing pair, the page says so, and suggests a new valley. That also starts a new notebook.
 - A save that can't be read, or that fails the checks below, is set aside. The page says so, and starts from the first valley. At the next move, the old text is copied to the storage key "valley.unread".

@@ -56,19 +56,49 @@ fn in_file(pond: Place, rank: Int, time: F64) -> Point {
   center(pond).moved(100.0 * angle.cos(), 54.0 * angle.sin())
 }
 
+// Visits that are acted out at the same time. A duck can't be in two ponds at once.
+pub type Round { pub readonly visits: List<Encounter> }
+  claim every later in 0..@visits.size {
+    every earlier in 0..later { @visits[earlier].pair.first != @visits[later].pair.first }
+  }
+
+pub fn in_rounds(visits: [Encounter]) -> List<Round> {
+  claim result.flat_map(round => round.visits) == visits
+
+  var rounds = List<Round>(), together = List<Encounter>()
+  for visit in visits {
+    if together.any(other => other.pair.first == visit.pair.first) {
+      rounds.push(Round { visits: together })
+      together = []
+    }
+
+    together.push(visit)
+  }
+
+  rounds + [Round { visits: together }]
+}
+
+// A visitor that has since flown off to make room waits in its old pond for its turn.
+pub fn keep_visitors(edit cues: List<Cue>, visits: [Encounter]) {
+  for visit in visits {
+    if cues.any(cue => cue.duck == visit.pair.first) { continue }
+    cues.push(Cue { duck: visit.pair.first, position: center(visit.from), size: adult_size })
+  }
+}
+
 // A visitor lands on the near side of the pond that it's visiting.
 fn landing(visit: Encounter) -> Point { center(visit.to).toward(center(visit.from), 0.1) }
 
-pub fn send_visitors(edit cues: List<Cue>, visits: [Encounter]) {
+pub fn send_visitors(edit cues: List<Cue>, round: Round) {
   // Every visitor is on the map, and only where it courts.
-  claim every visit in visits {
+  claim every visit in round.visits {
     cues.any(cue => cue.duck == visit.pair.first) and every cue in cues {
       cue.duck != visit.pair.first or identical(cue.position, landing(visit))
     }
   }
 
-  for edit cue in cues {
-    visit = visits.first_where(trip => trip.pair.first == cue.duck) else continue
-    cue.position = landing(visit)
+  cues.retain(cue => not round.visits.any(visit => visit.pair.first == cue.duck))
+  for visit in round.visits {
+    cues.push(Cue { duck: visit.pair.first, position: landing(visit), size: adult_size })
   }
 }

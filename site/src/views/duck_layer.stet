@@ -1,6 +1,6 @@
 // The canvas that lies over the land, on which the ducks swim and fly.
 import browser
-import ../art/cues
+import ../art/cues { Round }
 import ../art/flock { Sprite }
 import ../art/flock_art
 import ../art/layout
@@ -10,8 +10,8 @@ import ../game
 import ../rules/duck { Duck }
 import ../rules/place { Place }
 
-// A season's visits are decided as it ends, and then acted out on the map in these stages.
-type Visiting = waiting | flying | courting | over
+// A season's visits are decided as it ends, and then each round of them is acted out in stages.
+type Visiting = waiting | flying(Round) | courting(Round) | over
 
 var visiting = Visiting.over
 var sprites = List<Sprite>()
@@ -22,12 +22,15 @@ live visits = game.current.last_visits()
 task act_out_visits {
   restart on @season
 
-  @visiting = :waiting
-  await sleep(2s)
-  @visiting = :flying
-  await sleep(2s)
-  @visiting = :courting
-  await sleep(2500ms)
+  for round in cues.in_rounds(@visits) {
+    @visiting = :waiting
+    await sleep(2s)
+    @visiting = :flying(round)
+    await sleep(2s)
+    @visiting = :courting(round)
+    await sleep(2500ms)
+  }
+
   @visiting = :over
 }
 
@@ -83,7 +86,8 @@ fn animate(canvas: HTMLCanvasElement) {
 
 fn draw_frame(pen: Pen, time: F64, seconds: F64) {
   var cast = cues.for_valley(game.current, game.next_move == :complete, time)
-  if @visiting is :flying | :courting { cues.send_visitors(edit cast, @visits) }
+  if @visiting is not :over { cues.keep_visitors(edit cast, @visits) }
+  if @visiting is :flying(round) | :courting(round) { cues.send_visitors(edit cast, round) }
   flock.advance(edit @sprites, cast, seconds)
 
   shapes.start_picture(pen, layout.width, layout.height)
@@ -95,7 +99,7 @@ fn draw_frame(pen: Pen, time: F64, seconds: F64) {
     flock_art.draw_sprite(pen, sprite, time)
   }
 
-  if @visiting == :courting {
-    for visit in @visits { flock_art.draw_answer(pen, visit, @sprites) }
+  if @visiting is :courting(round) {
+    for visit in round.visits { flock_art.draw_answer(pen, visit, @sprites) }
   }
 }
