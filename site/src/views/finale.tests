@@ -76,3 +76,14 @@ test "a complete ring can be played on, and isn't celebrated a second time" with
   tab.click("See your ring")
   expect tab.has_text(css("dialog h2"), "A ring species, in 1 season")
 }
+
+test "the keyboard carries on from the panel after the finale" with test_tabs {
+  tab = open_game(valley_of(["bbbb", "bbbs", "bbbs", "bbss bbss", "bsss", "bsss", "ssss"]))
+  for target in [
+    "Wren", "Basil", "Hatch their clutch", "Keep none", "Let them go", "Watch them swim",
+  ] {
+    tab.press_in(target, "enter")
+  }
+
+  expect tab.is_focused(css("#step-title"))
+}
