@@ -130,3 +130,28 @@ test "ducks that were chosen are let go when another tab plays on" {
   wait(200ms)
   expect tab.count(css(".verdict")) == 0
 }
+
+test "something has the focus after each way into and out of a dialog" {
+  set_time_limit(120s)
+  to_finale = "Wren, Basil, Hatch their clutch, Keep none, Let them go"
+  presses = each(
+    "How to play, escape",
+    "Notebook, Put it away",
+    "New valley, Stay here",
+    "New valley, Start over",
+    "Wren, Basil, Hatch their clutch, Keep none, Cancel",
+    "Wren, Basil, Hatch their clutch, Notebook, Replay: Wren and Basil hatched a clutch, Close, escape",
+    "{to_finale}, escape",
+    "{to_finale}, Try another valley, Stay here",
+    "{to_finale}, Try another valley, Start over",
+    "{to_finale}, escape, See your ring, Watch them swim",
+    "{to_finale}, escape, See your ring, Try another valley, Start over",
+  )
+
+  tab = open_game(valley_of(["bbbb", "bbbs", "bbbs", "bbss bbss", "bsss", "bsss", "ssss"]))
+  for target in presses.split_text(", ") {
+    if target == "escape" { tab.press(target) } else { tab.press_in(target, "enter") }
+  }
+
+  expect tab.count(css("dialog")) == 0 and tab.count(css(":focus")) == 1
+}
