@@ -128,18 +128,22 @@ pub action release() {
 pub fn start_over(temperament: Temperament) {
   @saved.set(Valley(u32(Random.below(u32.max_value())), temperament))
   @pond = :home
-  forget_choices()
+  start_next_step()
 }
 
 fn start_next_season() {
-  start_next_step()
   if @current.completed_in == @current.season - 1 { overlay.show(:finale) }
+  start_next_step()
 }
 
 // The button that was just pressed is about to go, so the focus moves to the top of the panel.
 fn start_next_step() {
   forget_choices()
-  Window.focus("step-title")
+  if overlay.showing is none {
+    Window.focus("step-title")
+  } else {
+    overlay.focus_on_close("step-title")
+  }
 }
 
 // Another tab has played on, so what was chosen or celebrated here may no longer be there.
