@@ -69,12 +69,12 @@ test "a complete ring can be played on, and isn't celebrated a second time" with
   tab = open_game(valley_of(["bbbb", "bbbs", "bbbs", "bbss bbss", "bsss", "bsss", "ssss"]))
   idle_season = ["Wren", "Basil", "Hatch their clutch", "Keep none", "Let them go"]
   for target in idle_season { tab.click(target) }
-  expect tab.has_text(css("dialog h2"), "A ring species, in 1 season")
+  expect tab.texts(css("dialog h2")) == ["A ring species, in 1 season!"]
   tab.click("Watch them swim")
   for target in idle_season { tab.click(target) }
   expect tab.texts(css("#season")) == ["Season 3"] and tab.count(css("dialog")) == 0
   tab.click("See your ring")
-  expect tab.has_text(css("dialog h2"), "A ring species, in 1 season")
+  expect tab.texts(css("dialog h2")) == ["A ring species, in 1 season!"]
 }
 
 test "the keyboard carries on from the panel after the finale" with test_tabs {
