@@ -13,7 +13,7 @@ pub view Finale(on.close) {
 
   <dialog.Dialog class="roomy" aria-label="A ring species" on.close={on.close()}>
     <hgroup>
-      <h2>"A ring species, in {seasons} seasons!"</h2>
+      <h2>"A ring species, in {seasons.with_noun("season", "seasons")}!"</h2>
       <p>
         "Every pond will court the next, all the way around the mountain. Yet where the ends meet, "
         "even the closest two ducks swim past each other."
