@@ -69,6 +69,13 @@ pub fn Advice.route(self) -> (Place, Place)? {
 }
 
 pub fn can_breed(ducks: [Duck], temperament: Temperament) -> Bool {
+  // A duck always matches its own routine, but it takes two to nest.
+  claim result == any first in ducks {
+    any second in ducks {
+      first != second and first.differences(second) <= temperament.allowed
+    }
+  }
+
   ducks.any(first => ducks.any(second => first != second and will_pair(first, second, temperament)))
 }
 

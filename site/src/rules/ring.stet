@@ -16,6 +16,9 @@ pub fn Pair.swapped(self) -> Pair { Pair { first: @second, second: @first } }
 pub type Link = unsettled | linked(Pair) | parted(Pair)
 
 pub fn Link.closest(self) -> Pair? {
+  // Otherwise what `Ring.link` claims of its closest pair could be true of no pair at all.
+  claim (result is none) == (self is :unsettled)
+
   match self {
     :unsettled => none
     :linked(pair) | :parted(pair) => pair
