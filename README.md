@@ -83,10 +83,10 @@ A saved game is checked as it's read: seven ponds of at most five ducks, routine
 - What the page shows. For all four temperaments, tests read back the ribbons, badges and goals in every season of a whole game, the finale's row of ducks, and the marks in a notebook's replays. The lists, and a whole game played by clicks, are tested with choosy ducks.
 - That choosing two ducks who refuse, in the list or on the map, puts them in the notebook. Also reloading, a second tab, a damaged save and a phone's width.
 - How many differences each kind of duck allows.
-- Heredity, that the eldest is the one who stands in, that an id isn't used again once its duck has flown off, and that a reload doesn't change your luck.
+- Heredity, that visitors are picked with even odds, that the eldest is the one who stands in, that an id isn't used again once its duck has flown off, and that a reload doesn't change your luck.
 - The forecast, and whether the advice is good. A player who follows it, and favors the ducks that differ most, has completed the ring on every seed that was tried.
 
-The sounds are only tested to play without an error. How the scenery and the ducks look was checked by eye, and nothing checks that the visitors are picked with even odds.
+The sounds are only tested to play without an error. How the scenery and the ducks look was checked by eye.
 
 ## The code
 
