@@ -180,6 +180,16 @@ test "in any game, each duck has its own id, and saving changes nothing" (
   expect ids == List.filled_by(ids.size, at => 4 + at)
 }
 
+test "last season's visits are just those that were noted as it ended" (seed: u32) {
+  var game = Valley(seed, :choosy), rng = random.new(seed), latest = List<Encounter>()
+  for _ in 0..16 {
+    (season, noted) = (game.season, game.notebook.size)
+    game.play(any_turn(game, edit rng))
+    if game.season > season { latest = game.notebook[noted..] }
+    expect game.last_visits() == latest
+  }
+}
+
 // Changes one of the numbers in a save, as a slip of the hand might.
 fn with_number_changed(save: Str, number: Int, edit rng: Rng) -> Text {
   var parts: List<Text> = save.split(':').list().map(part => "{part}")
