@@ -17,6 +17,15 @@ It's written in Stet, whose web pages are experimental, and has only been tried 
     stet prove          # proves the claims
     stet release        # writes the site to site/dist
 
+## Open questions
+
+The brief doesn't settle these, so they're the owner's to decide.
+
+- **Should ponds that aren't neighbors be shown as linked?** The brief links ponds "exactly when they hold such a pair". Only neighbors are compared, since the challenge is a chain of neighbors.
+- **Must the chain run through each pond?** A pond counts as linked on both sides even if the ducks that link it one way refuse those that link it the other. Asking for more would make the ring harder.
+- **Should a valley with no willing pair be lost?** A season only passes with a clutch, so visitors can't rescue it. A button that lets a season pass would give them the chance.
+- **Is it all right to lose the last moves to a crash?** A browser that's killed may forget a minute of play. The storage area `:unsent` would keep it, but saved games would have to be moved there.
+
 ## The rules
 
 From [SPEC.md](SPEC.md):
@@ -60,6 +69,7 @@ Where the brief is silent, this page decides:
 - A welcome visitor leaves one duckling in the pond that it visits, and a refused one changes no pond. Each pond then holds the five youngest of its own ducks and those newcomers, or all of them if there are fewer. The ring is judged after that.
 - No two ducks in the ponds or the nest share an id.
 - A choice that was made about one clutch never settles or lets go of another, even if a second tab has played on or started a new valley.
+- Each visit that the map is given is put in a round, in which its visitor is sent to just that pond. Playing the rounds, and finding last season's visits, are only tested.
 - The advice is to give up exactly when the ring isn't complete and no pond holds a willing pair. Where it says to nest, there's a willing pair, and their brood can go where it says.
 
 **The notebook**
@@ -72,7 +82,7 @@ Where the brief is silent, this page decides:
 
 - They end at the values that the rules give. That a click makes the right move, and that the page draws what it's given, are only tested. So is the one line of `play`, which hands a move to the saved valley.
 - They cover calls that return without a panic. Lining up two routines and finding a link are also proved not to panic, short of running out of stack.
-- Keeping the notebook is up to the browser. It can be cleared or full, and if two tabs save within a few milliseconds, one move may be lost.
+- Keeping the notebook is up to the browser. It can be cleared. It's full after some thousands of seasons, and the page then says that it couldn't save. If two tabs save within a few milliseconds, one move may be lost.
 
 ## What's checked at run time
 
@@ -81,7 +91,7 @@ A saved game is checked as it's read: seven ponds of at most five ducks, routine
 ## What's only tested
 
 - What the page shows. For all four temperaments, tests read back the ribbons, badges and goals in every season of a whole game, the finale's row of ducks, and the marks in a notebook's replays. The lists, and a whole game played by clicks, are tested with choosy ducks.
-- That choosing two ducks who refuse, in the list or on the map, puts them in the notebook. Also reloading, a second tab, a damaged save and a phone's width.
+- That choosing two ducks who refuse, in the list or on the map, puts them in the notebook. Also reloading, a second tab, a damaged save, a phone's width, and where the focus goes after a dialog.
 - How many differences each kind of duck allows.
 - Heredity, that visitors are picked with even odds, that the eldest is the one who stands in, that an id isn't used again once its duck has flown off, and that a reload doesn't change your luck.
 - The forecast, and whether the advice is good. A player who follows it, and favors the ducks that differ most, has completed the ring on every seed that was tried.

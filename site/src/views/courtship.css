@@ -48,7 +48,7 @@ li small { font-size: clamp(0.55rem, 2.3cqw, 0.68rem); line-height: 1.2; letter-
 .playing { background: var(--chosen); box-shadow: 0 0 0 2px var(--gold); }
 .rest { width: var(--tile); height: var(--tile); border: 1.5px dashed var(--refused); border-radius: 28%; }
 
-/* On a phone the marks run downward, so that all the beats fit in one row. */
+/* On a phone the marks run downward, so that only the longest dances need a second row. */
 @container (max-width: 23rem) {
   li { padding: 3px 1px; }
   li small { writing-mode: vertical-rl; font-size: 0.68rem; }
