@@ -17,14 +17,14 @@ It's written in Stet, whose web pages are experimental, and has only been tried 
     stet prove          # proves the claims
     stet release        # writes the site to site/dist
 
-## Open questions
+## Decided
 
-The brief doesn't settle these, so they're the owner's to decide.
+The brief left these open, and the owner has settled them.
 
-- **Should ponds that aren't neighbors be shown as linked?** The brief links ponds "exactly when they hold such a pair". Only neighbors are compared, since the challenge is a chain of neighbors.
-- **Must the chain run through each pond?** A pond counts as linked on both sides even if the ducks that link it one way refuse those that link it the other. Asking for more would make the ring harder.
-- **Should a valley with no willing pair be lost?** A season only passes with a clutch, so visitors can't rescue it. A button that lets a season pass would give them the chance.
-- **Is it all right to lose the last moves to a crash?** A browser that's killed may forget a minute of play. The storage area `:unsent` would keep it, but saved games would have to be moved there.
+- **Only neighbors are shown as linked,** since the challenge is a chain of neighbors.
+- **The chain needn't run through each pond.** A pond counts as linked on both sides even if the ducks that link it one way refuse those that link it the other.
+- **A valley with no willing pair is lost.** A season only passes with a clutch, so visitors can't rescue it.
+- **A crash may lose the last moves.** A browser that's killed may forget a minute of play.
 
 ## The rules
 
@@ -33,6 +33,12 @@ From [SPEC.md](SPEC.md):
 - Two ducks pair only when their routines differ by no more than the allowed number of added, dropped or changed moves.
 - Ponds are shown as linked exactly when they hold such a pair.
 - Every refusal can be replayed with the differences marked.
+
+Of its history, these must always hold:
+
+- A past season is shown exactly as it stood when it ended, however play goes on.
+- Every step in a family line goes from a real parent to its duckling.
+- Looking at history never changes the game, its notebook or its luck.
 
 Where the brief is silent, this page decides:
 
@@ -45,6 +51,24 @@ Where the brief is silent, this page decides:
 - A refusal takes no time, and is noted once if it's repeated in a season, whichever duck is chosen first. A clutch takes the season even if you keep none of it. There's no undo, and a reload doesn't change your luck.
 - The ring is judged after the visitors, and you can play on once it's complete. If it isn't complete and no pond holds a willing pair, the page says so, and suggests a new valley. That also starts a new notebook.
 - A save that can't be read, or that fails the checks below, is set aside. The page says so, and starts from the first valley. At the next move, the old text is copied to the storage key "valley.unread".
+- A visitor lands clear of the residents, who make way for it.
+- The finale's row has living ducks, and the two on either side of each link are willing. As few ponds as possible show two ducks, and the rest show one.
+
+**Looking back**
+
+- "Look back" shows the start, or the end of any finished season, after its visitors. It opens at the latest. No move can be made there, and leaving keeps any waiting clutch and chosen ducks.
+- It tells who nested, which ducklings settled where or that none were kept, each visit and refusal, who flew off, and which links were made or broken since the season before. The link between the two ends counts too.
+- The gap is the number of differences between the closest two ducks of the outermost settled ponds along the chain. With one pond settled there's none. Its chart marks the allowed number, the season shown, and the season that first completed the ring.
+- If another tab plays on, its seasons are added and the one that's shown stays. A new valley starts a new history.
+- A save from before there was a history begins its look back with the ponds as saved, and says that earlier seasons weren't recorded. Of the season that had just ended, it tells only what's in the notebook. Its families are whole.
+- History makes a save of 100 seasons or more a fifth larger at most. At 1,000 seasons, each view of it opens within a second.
+
+**Families**
+
+- Any duck in a pond's list, the nest or a courtship has a family: the season and pond of its hatching, and both parents, with its differences from each marked. A founder has none, and is called a founder.
+- "How they parted" names the last-hatched ancestor that a courtship's two ducks share, counting a duck as its own ancestor, and shows the line from it to each.
+- Going back from a duck, a line follows the parent that is that ancestor or descends from it. If both do, it takes the one whose routine is closer to the duck's, and on a tie the elder. With no shared ancestor, each duck is traced to a founder, with both parents qualifying.
+- Ducks count as hatching in the order that they're named. That goes for the founders, and for the ducklings of one clutch.
 
 ## What's proved
 
