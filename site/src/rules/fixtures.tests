@@ -1,8 +1,9 @@
+import random { Rng }
 import ./advice { advise, distance_to, far_tip }
 import ./duck { Duck, Temperament }
 import ./place { Place }
 import ./ring { Pair, Ring }
-import ./valley { Valley }
+import ./valley { Turn, Valley }
 import ./routine { Move }
 
 // Reads a routine from its moves' initials, such as "bbws".
@@ -69,3 +70,60 @@ fn strangeness(ponds: Ring, destination: Place, candidate: Duck) -> Int {
   tip = far_tip(ponds, destination) else return 0
   distance_to(ponds, tip, candidate) else panic("the far tip has ducks")
 }
+
+// Takes any turn that the page could offer, wise or not.
+pub fn any_turn(game: Valley, edit rng: Rng) -> Turn {
+  if game.nest is some(nest) {
+    if rng.chance(0.2) { return :release(nest) }
+    ids = rng.sample(nest.ducklings, rng.between(2, 3)).map(duckling => duckling.id)
+    return :settle(nest, ids, rng.choice(nest.to.destinations()) else panic("a brood can stay"))
+  }
+
+  settled = Place.all.filter(pond => not game.ring.ducks(pond).is_empty())
+  place = rng.choice(settled) else panic("home is settled")
+  [first, second] = rng.sample(game.ring.ducks(place), 2) else panic("it takes two to found a pond")
+  :court(place, Pair { first, second })
+}
+
+// Each season's pair, their pond, the brood, and where it settles.
+pub const short_game: List<(Text, Place, Text, Place)> = [
+  ("Pip Mabel", :home, "Fern Gus Hazel", :willow_pool),
+  ("Wren Pip", :home, "Ivo Juno Moss", :alder_tarn),
+  ("Gus Olive", :willow_pool, "Puck Rue Sage", :reed_marsh),
+  ("Moss Juno", :alder_tarn, "Wilf Zia Bea", :lily_mere),
+  ("Puck Rue", :reed_marsh, "Edie Flax Hob", :west_end),
+  ("Wilf Zia", :lily_mere, "Lupin Midge Opal", :east_end),
+]
+
+// Any duck that lives in the valley, or that the notebook mentions.
+pub fn named(game: Valley, name: Str) -> Duck {
+  living = Place.all.flat_map(pond => game.ring.ducks(pond))
+  noted = game.notebook.flat_map(entry => entry.ducklings + [entry.pair.first, entry.pair.second])
+  (living + noted).first_where(known => known.name() == name) else panic("there's no such duck")
+}
+
+pub fn pair_named(game: Valley, names: Str) -> Pair {
+  [first, second] = names.words().list() else panic("a pair is two ducks")
+  Pair { first: named(game, first), second: named(game, second) }
+}
+
+pub fn names_of(ducks: [Duck]) -> Text { ducks.map(listed => listed.name()).join(" ") }
+
+// Plays on in the short game, until this season has ended.
+pub fn play_short_game(edit game: Valley, last: Int) {
+  for (parents, nursery, brood, destination) in short_game[game.season - 1..last] {
+    game.court(nursery, pair_named(game, parents))
+    game.settle(brood.words().list().map(name => named(game, name).id), destination)
+  }
+}
+
+pub fn after_short_game(seasons: Int = 6) -> Valley {
+  var game = Valley(1, :choosy)
+  play_short_game(edit game, seasons)
+  game
+}
+
+// What the page wrote after season 4 of the short game, before it kept a history.
+const older_save_bytes: [u8] = embed "older_save.json"
+
+pub fn older_save() -> Text { older_save_bytes.utf8() else panic("a save is text") }

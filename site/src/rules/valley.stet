@@ -4,6 +4,7 @@ import random { Rng }
 import ./duck { Duck, Temperament, will_pair }
 import ./encounter { Encounter }
 import ./heredity
+import ./history { Ending, History }
 import ./place { Place, are_neighbors }
 import ./ring { Pair, Ring, are_distinct, five_youngest }
 import ./routine { Routine }
@@ -25,6 +26,8 @@ pub type Valley {
   // How many seasons it took to complete the ring for the first time.
   pub readonly completed_in: Int?,
   hatched: Size,
+  // This is none until a season ends, in a new valley and in a save from before there was one.
+  recorded: History? = none,
 }
   // Ducks have had ducklings exactly when the pairing rule allowed it.
   claim every entry in @notebook { entry.is_fair(@temperament) }
@@ -38,6 +41,13 @@ pub type Valley {
   }
   // Seasons count from 1, and each takes a clutch, which is noted.
   claim 1 <= @season <= @notebook.size + if @nest is none { 1 } else { 0 }
+  claim @nest is none or @notebook.last() == @nest
+  // A history has every season since its first, and replaying it gives today's ponds.
+  claim if @recorded is some(past) {
+    past.first_season >= 0
+      and past.first_season + past.endings.size == @season - 1
+      and past.leads_to(@notebook, @ring)
+  }
   // No move, even one that's added later, loses an entry or changes the rule that it's replayed by.
   claim every method {
     keeps(@notebook, old @notebook) and @temperament == old @temperament
@@ -239,9 +249,7 @@ pub fn Valley.settle(edit self, ids: [Size], place: Place) {
   }
 
   if not @can_settle(ids, place) { return }
-  @ring.admit(place, @brood(ids))
-  @nest = none
-  @end_season()
+  @end_season(ids, place)
 }
 
 // Lets the whole clutch fly away. That still takes the season, so a second try isn't free.
@@ -254,12 +262,25 @@ pub fn Valley.release(edit self) {
     @ring.ducks(pond) == living_after(@noted_since(old self), old @ring, pond)
   }
 
-  if @nest is none { return }
-  @nest = none
-  @end_season()
+  nursery = @nest?.to else return
+  @end_season([], nursery)
 }
 
-fn Valley.end_season(edit self) {
+// The history is put aside while the ponds change, and is then given the whole season at once.
+fn Valley.end_season(edit self, kept: [Size], pond: Place) {
+  proved require @nest is not none
+
+  var past = @history()
+  nest_at = @notebook.size - 1
+  @recorded = none
+  @ring.admit(pond, @brood(kept))
+  @nest = none
+  @see_season_out()
+  past.endings.push(Ending { nest_at, visits: @notebook.size - 1 - nest_at, pond, kept })
+  @recorded = past
+}
+
+fn Valley.see_season_out(edit self) {
   proved require @nest is none and @season <= @notebook.size
   claim @is_a_season_after(old self)
 
@@ -369,3 +390,12 @@ fn Valley.receive(edit self, visit: Visit, edit rng: Rng) {
 pub fn Valley.last_visits(self) -> List<Encounter> {
   @notebook.filter(entry => entry.is_visit() and entry.season == @season - 1)
 }
+
+// With nothing recorded, history begins with the ponds as they are. They only change as a season
+// ends, so that's how the last one left them.
+pub fn Valley.history(self) -> History {
+  @recorded else History { first_season: @season - 1, first_ponds: @ring, endings: [] }
+}
+
+// The ponds at the end of each season of the history, from its first.
+pub fn Valley.past_ponds(self) -> List<Ring> { @history().replay(@notebook) }

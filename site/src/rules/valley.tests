@@ -1,4 +1,4 @@
-import ./fixtures { dancer, initials_of, ring_of, valley_of }
+import ./fixtures { any_turn, dancer, initials_of, ring_of, valley_of }
 
 // A valley whose only two ducks have nested at home. Their ducklings' ids are 100 to 104.
 fn nesting() -> Valley {
@@ -144,20 +144,6 @@ test "a clutch, and a visitor's duckling, take after both parents" {
   blends: List<Text> = ["bbbb", "bbbs", "bbsb", "bbss"]
   expect hatched == Set.of(blends)
   expect left == Set.of(blends.flat_map(blend => ["home {blend}", "alder_tarn {blend}"]))
-}
-
-// Takes any turn that the page could offer, wise or not.
-fn any_turn(game: Valley, edit rng: Rng) -> Turn {
-  if game.nest is some(nest) {
-    if rng.chance(0.2) { return :release(nest) }
-    ids = rng.sample(nest.ducklings, rng.between(2, 3)).map(duckling => duckling.id)
-    return :settle(nest, ids, rng.choice(nest.to.destinations()) else panic("a brood can stay"))
-  }
-
-  settled = Place.all.filter(pond => not game.ring.ducks(pond).is_empty())
-  place = rng.choice(settled) else panic("home is settled")
-  [first, second] = rng.sample(game.ring.ducks(place), 2) else panic("it takes two to found a pond")
-  :court(place, Pair { first, second })
 }
 
 test "in any game, each duck has its own id, and saving changes nothing" (
