@@ -1,0 +1,34 @@
+// What a season changed, and how far apart it left the two ends of the chain.
+import ./duck { Duck, Temperament }
+import ./place { Place }
+import ./ring { Pair, Ring, closest_pair }
+
+// The closest two ducks of the outermost settled ponds.
+pub data Gap { west: Place, east: Place, pair: Pair }
+
+pub fn gap_of(ponds: Ring) -> Gap? {
+  settled = Place.all.filter(pond => not ponds.ducks(pond).is_empty())
+  (west, east) = (try settled.first(), try settled.last())
+  if west == east { return none }
+  Gap { west, east, pair: try closest_pair(ponds.ducks(west), ponds.ducks(east)) }
+}
+
+pub fn flown_off(before: Ring, after: Ring, pond: Place) -> List<Duck> {
+  before.ducks(pond).filter(resident => not after.ducks(pond).has(resident))
+}
+
+pub type LinkChange = made | broken
+
+// What became of the link from a pond to the next one.
+pub fn link_change(
+  before: Ring,
+  after: Ring,
+  pond: Place,
+  temperament: Temperament,
+) -> LinkChange? {
+  match (before.link(pond, temperament), after.link(pond, temperament)) {
+    (:unsettled | :parted(_), :linked(_)) => :made
+    (:linked(_), :unsettled | :parted(_)) => :broken
+    else => none
+  }
+}
