@@ -7,6 +7,7 @@ import ./game
 import ./overlay
 import ./sound
 import ./views/coach { Coach }
+import ./views/duck_layer { DuckLayer }
 import ./views/finale { Finale }
 import ./views/goals { Goals }
 import ./views/guide { Guide }
@@ -45,8 +46,14 @@ view Page() {
       </div>
     </header>
     <div class="valley">
-      <ValleyMap/>
-      <Goals/>
+      <ValleyMap
+        ponds={game.current.ring}
+        highlighted={game.highlighted}
+        on.choose={game.choose_pond(value)}
+      >
+        <DuckLayer/>
+      </ValleyMap>
+      <Goals ponds={game.current.ring}/>
     </div>
     <aside>
       if game.is_save_unreadable {

@@ -18,9 +18,6 @@ pub live current = @saved.value
 pub live is_save_unreadable = @saved.is_unreadable
 pub live next_move = advise(@current.ring, @current.temperament, @current.season)
 
-// The link from each pond to the next, in the order of `Place.all`.
-pub live links = Place.all.map(place => @current.ring.link(place, @current.temperament))
-
 // The pond that's open, and up to two of its ducks.
 pub var pond = Place.home
 pub var suitors = List<Duck>()

@@ -3,6 +3,7 @@ import math { pi }
 import ../rules/duck { Duck }
 import ../rules/encounter { Encounter }
 import ../rules/place { Place }
+import ../rules/ring { Ring }
 import ../rules/valley { Valley }
 import ./flock { Cue }
 import ./layout { center, strait }
@@ -14,10 +15,10 @@ const duckling_size = 0.56
 // Each duck of a pond keeps near a spot of its own, so that none hides another.
 const berths = [(-40.0, -16.0), (42.0, -16.0), (-72.0, 20.0), (72.0, 20.0), (0.0, 34.0)]
 
-pub fn for_valley(game: Valley, is_complete: Bool, time: F64) -> List<Cue> {
+pub fn for_ponds(ponds: Ring, is_complete: Bool, time: F64) -> List<Cue> {
   var cues = List<Cue>()
   for pond in Place.all {
-    for rank, resident in game.ring.ducks(pond) {
+    for rank, resident in ponds.ducks(pond) {
       is_passing = is_complete and pond is :west_end | :east_end
       position = if is_passing {
         passing(pond, rank, time)
@@ -29,6 +30,11 @@ pub fn for_valley(game: Valley, is_complete: Bool, time: F64) -> List<Cue> {
     }
   }
 
+  cues
+}
+
+pub fn for_valley(game: Valley, is_complete: Bool, time: F64) -> List<Cue> {
+  var cues = for_ponds(game.ring, is_complete, time)
   if game.nest is some(nest) {
     for rank, duckling in nest.ducklings {
       cues.push(Cue { duck: duckling, position: in_file(nest.to, rank, time), size: duckling_size })

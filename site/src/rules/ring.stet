@@ -134,6 +134,11 @@ pub fn Ring.link(self, place: Place, temperament: Temperament) -> Link {
   if will_pair(pair.first, pair.second, temperament) { :linked(pair) } else { :parted(pair) }
 }
 
+// The link from each pond to the next, in the order of `Place.all`.
+pub fn Ring.links(self, temperament: Temperament) -> List<Link> {
+  Place.all.map(place => @link(place, temperament))
+}
+
 // The goal is an unbroken chain of willing neighbors, whose two ends hold no willing pair.
 pub fn Ring.is_complete(self, temperament: Temperament) -> Bool {
   claim result == every place: Place {

@@ -8,7 +8,7 @@ import ./duck_list { Portrait }
 import ./moves { Tiles }
 
 pub view Finale(on.close) {
-  :parted(strangers) = game.links[Int(Place.east_end)] else return
+  :parted(strangers) = game.current.ring.link(:east_end, game.current.temperament) else return
   seasons = game.current.completed_in else return
 
   <dialog.Dialog class="roomy" aria-label="A ring species" on.close={on.close()}>

@@ -2,12 +2,14 @@
 import icons { Icon }
 import ../game
 import ../rules/place { Place }
+import ../rules/ring { Ring }
 
-pub view Goals() {
-  live settled = Place.all.count(pond => not game.current.ring.ducks(pond).is_empty())
-  live chain = game.links[..Int(Place.east_end)].map(link => link is :linked(_))
+pub view Goals(ponds: Ring) {
+  live links = ponds.links(game.current.temperament)
+  live settled = Place.all.count(pond => not ponds.ducks(pond).is_empty())
+  live chain = @links[..Int(Place.east_end)].map(link => link is :linked(_))
   live linked = @chain.count(is_linked => is_linked)
-  live ends = game.links[Int(Place.east_end)]
+  live ends = @links[Int(Place.east_end)]
   live needed = game.current.temperament.allowed + 1
   live ends_progress = match @ends.closest() {
     some(pair) => "{pair.differences()} apart, {@needed} needed"

@@ -1,4 +1,4 @@
-// The map of the valley.
+// The map of the valley, as it is or as it was.
 import browser
 import icons { Icon }
 import ../art/layout
@@ -8,11 +8,27 @@ import ../art/shapes
 import ../art/trails
 import ../game
 import ../rules/place { Place }
-import ../rules/ring { Link }
-import ./duck_layer { DuckLayer }
+import ../rules/ring { Link, Ring }
 import ./replay
 
-pub view ValleyMap() {
+// Its child is the canvas that the ducks are drawn on.
+pub view ValleyMap(ponds: Ring, highlighted: Place, on.choose: Place, children: view()) {
+  live links = ponds.links(game.current.temperament)
+  live ribbons = @links.map(link => (link is :linked(_), link is :parted(_)))
+
+  // The land takes a while to paint, so it's only done again when it would look different.
+  fn paint_land(canvas: HTMLCanvasElement) {
+    pen = canvas.get_context("2d") else return
+    loop {
+      painted = (shapes.pixel_width(canvas), @ribbons)
+      shapes.start_picture(pen, layout.width, layout.height)
+      scenery.draw_ground(pen)
+      for pond in Place.all { trails.draw(pen, pond, @links[Int(pond)]) }
+      scenery.draw_landmarks(pen)
+      while painted == (shapes.pixel_width(canvas), @ribbons) { _ = await Window.next_frame() }
+    }
+  }
+
   <div class="map">
     <canvas
       id="land"
@@ -20,9 +36,13 @@ pub view ValleyMap() {
       aria-label="Seven ponds in a ring around a mountain"
       on.mount={await paint_land(element)}
     ></canvas>
-    <DuckLayer/>
-    for pond in Place.all { <Signpost pond={pond}/> }
-    for pond in Place.all { <LinkBadge pond={pond} link={game.links[Int(pond)]}/> }
+    children()
+    for pond in Place.all {
+      <Signpost pond={pond} is_lit={pond == highlighted} on.press={on.choose(pond)}/>
+    }
+    for pond in Place.all {
+      <LinkBadge ponds={ponds} pond={pond} link={@links[Int(pond)]}/>
+    }
   </div>
 }
 
@@ -37,23 +57,17 @@ view Pin(spot: Point, children: view()) {
   </div>
 }
 
-view Signpost(pond: Place) {
+view Signpost(pond: Place, is_lit: Bool, on.press) {
   <Pin spot={layout.signpost(pond)}>
-    <button
-      class="plain signpost"
-      aria-pressed={pond == game.highlighted}
-      on.click={game.choose_pond(pond)}
-    >
-      {pond.title}
-    </button>
+    <button class="plain signpost" aria-pressed={is_lit} on.click={on.press()}>{pond.title}</button>
   </Pin>
 }
 
 // Counts the willing pairs that two ponds hold, and plays the courtship of their closest pair.
-view LinkBadge(pond: Place, link: Link) {
+view LinkBadge(ponds: Ring, pond: Place, link: Link) {
   pair = link.closest() else return
   is_linked = link is :linked(_)
-  strength = game.current.ring.link_strength(pond, game.current.temperament)
+  strength = ponds.link_strength(pond, game.current.temperament)
   title =
     "{pond.title} and {pond.next().title} are {if is_linked { "linked" } else { "strangers" }}"
 
@@ -73,17 +87,4 @@ view LinkBadge(pond: Place, link: Link) {
       <Icon name={if is_linked { icons.heart } else { icons.heart_crack }}/>"{strength}"
     </button>
   </Pin>
-}
-
-// The land takes a while to paint, so it's only done again when it would look different.
-fn paint_land(canvas: HTMLCanvasElement) {
-  pen = canvas.get_context("2d") else return
-  loop {
-    painted = (shapes.pixel_width(canvas), game.links)
-    shapes.start_picture(pen, layout.width, layout.height)
-    scenery.draw_ground(pen)
-    for pond in Place.all { trails.draw(pen, pond, game.links[Int(pond)]) }
-    scenery.draw_landmarks(pen)
-    while painted == (shapes.pixel_width(canvas), game.links) { _ = await Window.next_frame() }
-  }
 }
