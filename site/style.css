@@ -10,6 +10,7 @@
   --rule: light-dark(#e4dbc3, #3b453e);
   --chosen: light-dark(#fdf0c4, #4a4122);
   --gold: #e0a416;
+  --past: light-dark(#7a5226, #d9b380);
   --refused: light-dark(#bb2f2a, #ff958c);
   --accepted: light-dark(#26694e, #84d6ae);
 

@@ -19,10 +19,10 @@ header {
 h1 { margin: 0; font-size: 1.7rem; }
 .tools { display: flex; flex-wrap: wrap; margin-inline-start: auto; }
 
-.valley { display: grid; gap: 0.6rem; align-content: start; }
+main > :global(.valley) { display: grid; gap: 0.6rem; align-content: start; }
 
 /* The panel scrolls by itself, so the map always stays in view. */
-aside {
+main > :global(aside) {
   contain: size;
   min-height: min(100dvh - 4rem, 43rem);
   overflow-y: auto;
@@ -37,8 +37,8 @@ aside {
 
 .alert { margin: 0; }
 
-@container (max-width: 69rem) {
-  .label { display: none; }
+@container (max-width: 77rem) {
+  button:not(#look-back) .label { display: none; }
 }
 
 @media (max-width: 60rem) {
@@ -46,5 +46,5 @@ aside {
   h1 { font-size: 1.4rem; }
   header { column-gap: 0.4rem; font-size: 0.8rem; }
   .tools button { padding-inline: 0.55rem; }
-  aside { contain: none; min-height: 0; padding: 0.75rem 0.6rem; }
+  main > :global(aside) { contain: none; min-height: 0; padding: 0.75rem 0.6rem; }
 }

@@ -4,6 +4,7 @@ import widgets/dialog
 import widgets/toasts
 import widgets/tooltips
 import ./game
+import ./looking_back
 import ./overlay
 import ./sound
 import ./views/coach { Coach }
@@ -11,6 +12,7 @@ import ./views/duck_layer { DuckLayer }
 import ./views/finale { Finale }
 import ./views/goals { Goals }
 import ./views/guide { Guide }
+import ./views/look_back { LookBack }
 import ./views/nest_panel { NestPanel }
 import ./views/new_valley { NewValley }
 import ./views/notebook { Notebook }
@@ -23,10 +25,12 @@ claim never uses Storage except [Storage.get, game.play, game.start_over]
 claim never uses game.start_over except [new_valley.StartOver]
 
 view Page() {
-  <main>
+  <main on.keydown.escape={if looking_back.is_on { looking_back.leave() }}>
     <header>
       <h1>"Ducks Around the Mountain"</h1>
-      <span id="season" class="badge">"Season {game.current.season}"</span>
+      <span id="season" class="badge">
+        if looking_back.is_on { "Looking back" } else { "Season {game.current.season}" }
+      </span>
       <span id="rule" class="muted">
         "Ducks pair with up to {game.current.temperament.allowed.with_noun("difference", "differences")}."
       </span>
@@ -36,34 +40,29 @@ view Page() {
           icon={icons.circle_question_mark}
           on.press={overlay.show(:guide)}
         />
+        <Tool
+          id="look-back"
+          label="Look back"
+          icon={icons.history}
+          aria-pressed={looking_back.is_on}
+          on.press={if looking_back.is_on { looking_back.leave() } else { looking_back.start() }}
+        />
         <Tool label="Notebook" icon={icons.notebook_pen} on.press={overlay.show(:notebook)}/>
         <Tool
           label={if sound.is_on { "Sound is on" } else { "Sound is off" }}
           icon={if sound.is_on { icons.volume_2 } else { icons.volume_x }}
           on.press={sound.toggle()}
         />
-        <Tool label="New valley" icon={icons.mountain_snow} on.press={overlay.show(:new_valley)}/>
+        <Tool
+          label="New valley"
+          icon={icons.mountain_snow}
+          disabled={looking_back.is_on}
+          on.press={overlay.show(:new_valley)}
+        />
       </div>
     </header>
-    <div class="valley">
-      <ValleyMap
-        ponds={game.current.ring}
-        highlighted={game.highlighted}
-        on.choose={game.choose_pond(value)}
-      >
-        <DuckLayer/>
-      </ValleyMap>
-      <Goals ponds={game.current.ring}/>
-    </div>
-    <aside>
-      if game.is_save_unreadable {
-        <p class="alert warning" role="alert">
-          "Your saved valley couldn’t be read, so this is a new one."
-        </p>
-      }
-      <Coach/>
-      if game.current.nest is some(nest) { <NestPanel nest={nest}/> } else { <PondPanel/> }
-    </aside>
+    // A new valley, even from another tab, has a history of its own.
+    if looking_back.is_on { <LookBack key={game.current.seed}/> } else { <Present/> }
   </main>
   match overlay.showing {
     some(:guide) => <Guide on.close={overlay.close()}/>
@@ -78,8 +77,30 @@ view Page() {
   <toasts.ToastList/>
 }
 
-view Tool(label: Str, icon: icons.Drawing, on.press) {
-  <button class="ghost" aria-label={label} data-tip={label} on.click={on.press()}>
+view Present() {
+  <div class="valley">
+    <ValleyMap
+      ponds={game.current.ring}
+      highlighted={game.highlighted}
+      on.choose={game.choose_pond(value)}
+    >
+      <DuckLayer/>
+    </ValleyMap>
+    <Goals ponds={game.current.ring}/>
+  </div>
+  <aside>
+    if game.is_save_unreadable {
+      <p class="alert warning" role="alert">
+        "Your saved valley couldn’t be read, so this is a new one."
+      </p>
+    }
+    <Coach/>
+    if game.current.nest is some(nest) { <NestPanel nest={nest}/> } else { <PondPanel/> }
+  </aside>
+}
+
+view Tool(label: Str, icon: icons.Drawing, on.press, ...button) {
+  <button class="ghost" aria-label={label} data-tip={label} on.click={on.press()} ...>
     <Icon name={icon}/><span class="label">{label}</span>
   </button>
 }

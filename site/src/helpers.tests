@@ -1,15 +1,19 @@
 import json
-import test_tabs { BrowserTab, TestColor, css, open_blank_tab, wait }
+import test_tabs { BrowserTab, TestColor, css, in_row, open_blank_tab, wait }
+import ./art/layout
 import ./art/point { Point }
 import ./rules/comparison { distance }
-import ./rules/fixtures { initials_of }
-import ./rules/ring { Pair }
+import ./rules/fixtures { initials_of, short_game }
+import ./rules/place { Place }
+import ./rules/ring { Pair, Ring }
 import ./rules/valley { Valley }
 
 // Opens the page on a saved game, with few frames so that waiting is cheap.
-pub fn open_game(saved: Valley) -> BrowserTab {
+pub fn open_game(saved: Valley) -> BrowserTab { open_save(json.encode(saved)) }
+
+pub fn open_save(save: Str) -> BrowserTab {
   tab = open_blank_tab()
-  tab.store(:local, "valley", json.encode(saved))
+  tab.store(:local, "valley", save)
   tab.visit("/")
   tab.set_frame_rate(5)
   wait(500ms)
@@ -71,4 +75,69 @@ pub fn expect_refusal(tab: BrowserTab, pair: Pair, allowed: Int) {
   expect tab.texts(css("dialog .score li")) == marks
   expect tab.texts(css("dialog .score .different")) == marks.filter(mark => mark != "")
   expect marks.count(mark => mark != "") == gap
+}
+
+const gold = TestColor { r: 0xf5, g: 0xbd, b: 0x2e, a: 255 }
+
+// The ponds from which a golden ribbon is painted to the next.
+pub fn ribbons(tab: BrowserTab) -> List<Place> {
+  Place.all.filter(pond => map_color(tab, "#land", layout.waypoint(pond)) == gold)
+}
+
+// How far apart each duck of a pond is from each one in the next.
+fn gaps_after(ponds: Ring, at: Int) -> List<Int> {
+  (here, there) = (ponds.ducks(Place.all[at]), ponds.ducks(Place.all[(at + 1) % 7]))
+  here.flat_map(first => there.map(second => distance(first.routine, second.routine)))
+}
+
+// Works out the whole map from the ducks' routines, without asking the ring for its links.
+pub fn expect_map(tab: BrowserTab, ponds: Ring, allowed: Int) {
+  var badges = List<Text>(), hearts = List<Text>(), linked = List<Place>()
+  for at, pond in Place.all {
+    gaps = gaps_after(ponds, at)
+    willing = gaps.count(gap => gap <= allowed)
+    if not gaps.is_empty() { badges.push("{willing}") }
+    if willing > 0 {
+      hearts.push("{willing}")
+      linked.push(pond)
+    }
+  }
+
+  expect ribbons(tab) == linked
+  expect tab.texts(css(".trail")) == badges
+  expect tab.texts(css(".trail.linked[aria-label$='are linked']")) == hearts
+  expect tab.count(css(".trail.parted[aria-label$='are strangers']")) == badges.size - hearts.size
+
+  settled = Place.all.count(pond => ponds.ducks(pond).size > 0)
+  chain = linked.count(pond => pond != :east_end)
+  apart = gaps_after(ponds, 6).min()
+  ends = if apart is some(gap) { "{gap} apart, {allowed + 1} needed" } else { "Yet to meet" }
+  expect tab.texts(css(".goals small")) == ["{settled} of 7 ponds", "{chain} of 6 links", ends]
+
+  is_met = [settled == 7, chain == 6, (apart else 0) > allowed]
+  for at, goal in ["Settle the ring", "Link the neighbors", "Part the two ends"] {
+    expect tab.name_of(in_row(goal, css(".tick"))) == if is_met[at] { "Done" } else { "To do" }
+  }
+}
+
+// Plays one season of the short game by clicks. Its clutch may have been hatched already.
+pub fn click_through_season(tab: BrowserTab, season: Int) {
+  (parents, nursery, brood, destination) = short_game[season - 1]
+  if not tab.is_visible("Keep none") {
+    tab.click(nursery.title)
+    for name in parents.words() { tab.click(name) }
+    tab.click("Hatch their clutch")
+  }
+
+  tab.click(css(".signpost", text: destination.title))
+  for name in brood.words() {
+    if tab.attribute(name, "aria-pressed") != "true" { tab.click(name) }
+  }
+
+  tab.click("Settle them in {destination.title}")
+}
+
+pub fn go_to_season(tab: BrowserTab, season: Int) {
+  tab.type(css("#past-season"), "{season}")
+  wait(400ms)
 }

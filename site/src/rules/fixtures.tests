@@ -127,3 +127,10 @@ pub fn after_short_game(seasons: Int = 6) -> Valley {
 const older_save_bytes: [u8] = embed "older_save.json"
 
 pub fn older_save() -> Text { older_save_bytes.utf8() else panic("a save is text") }
+
+// Plays this many seasons at random.
+pub fn play_on(edit game: Valley, seasons: Int) {
+  var rng = random.new(game.seed)
+  goal = game.season + seasons
+  while game.season < goal { game.play(any_turn(game, edit rng)) }
+}

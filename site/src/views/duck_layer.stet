@@ -4,11 +4,15 @@ import ../art/cues { Round }
 import ../art/flock { Sprite }
 import ../art/flock_art
 import ../art/layout
-import ../art/point { at }
+import ../art/point { Point, at }
 import ../art/shapes { Pen }
 import ../game
 import ../rules/duck { Duck }
 import ../rules/place { Place }
+import ../rules/ring { Ring }
+
+// Every journey across the map is over in this many seconds.
+const long_enough = 60.0
 
 // A season's visits are decided as it ends, and then each round of them is acted out in stages.
 type Visiting = waiting | flying(Round) | courting(Round) | over
@@ -39,14 +43,18 @@ pub view DuckLayer() {
   <canvas
     id="ducks"
     role="presentation"
-    on.mount={await animate(element)}
+    on.mount={await animate(element, draw_frame)}
     on.click={click_map(event)}
   ></canvas>
 }
 
-fn click_map(event: PointerEvent) {
+fn spot_of(event: PointerEvent) -> Point {
   scale = layout.width / event.width
-  spot = at(event.x * scale, event.y * scale)
+  at(event.x * scale, event.y * scale)
+}
+
+fn click_map(event: PointerEvent) {
+  spot = spot_of(event)
   if flock.duck_at(@sprites, spot) is some(clicked) and choose_duck(clicked) { return }
   if layout.pond_at(spot, margin: 12.0) is some(pond) { game.choose_pond(pond) }
 }
@@ -67,7 +75,8 @@ fn choose_duck(clicked: Duck) -> Bool {
   true
 }
 
-fn animate(canvas: HTMLCanvasElement) {
+// Calls `draw` for each frame, with the time and how many seconds have gone by since the last one.
+fn animate(canvas: HTMLCanvasElement, draw: fn(Pen, F64, F64)) {
   pen = canvas.get_context("2d") else return
   var last_time = await Window.next_frame() / 1000.0
   loop {
@@ -75,9 +84,9 @@ fn animate(canvas: HTMLCanvasElement) {
 
     // For someone who wants less motion, the clock stands still and every journey is over at once.
     if Window.matches_media("(prefers-reduced-motion: reduce)") {
-      draw_frame(pen, 0.0, 60.0)
+      draw(pen, 0.0, long_enough)
     } else {
-      draw_frame(pen, time, time - last_time)
+      draw(pen, time, time - last_time)
     }
 
     last_time = time
@@ -102,4 +111,30 @@ fn draw_frame(pen: Pen, time: F64, seconds: F64) {
   if @visiting is :courting(round) {
     for visit in round.visits { flock_art.draw_answer(pen, visit, @sprites) }
   }
+}
+
+// The ducks of an earlier season. They come and go as one season follows another, but after any
+// other jump in time they're simply there.
+pub view PastDuckLayer(ponds: Ring, season: Int, on.choose: Place) {
+  live is_complete = ponds.is_complete(game.current.temperament)
+  var swimmers = List<Sprite>()
+  var drawn: Int? = none
+
+  fn draw_past(pen: Pen, time: F64, seconds: F64) {
+    has_jumped = @drawn != season and @drawn != season - 1
+    if has_jumped { @swimmers = [] }
+    @drawn = season
+    cast = cues.for_ponds(ponds, @is_complete, time)
+    flock.advance(edit @swimmers, cast, if has_jumped { long_enough } else { seconds })
+
+    shapes.start_picture(pen, layout.width, layout.height)
+    for swimmer in @swimmers { flock_art.draw_sprite(pen, swimmer, time) }
+  }
+
+  <canvas
+    id="ducks"
+    role="presentation"
+    on.mount={await animate(element, draw_past)}
+    on.click={if layout.pond_at(spot_of(event), margin: 12.0) is some(pond) { on.choose(pond) }}
+  ></canvas>
 }

@@ -14,9 +14,9 @@
 .parent { padding-block: 0; border-color: transparent; }
 .parent small { width: 2.75rem; }
 
-.duck { cursor: pointer; }
-.duck:hover { border-color: var(--gold); }
-.duck[aria-pressed="true"] { border-color: var(--gold); background: var(--chosen); box-shadow: inset 4px 0 var(--gold); }
+button.duck { cursor: pointer; }
+button.duck:hover { border-color: var(--gold); }
+button.duck[aria-pressed="true"] { border-color: var(--gold); background: var(--chosen); box-shadow: inset 4px 0 var(--gold); }
 
 canvas { flex: none; width: var(--portrait, 2.75rem); aspect-ratio: 60 / 42; }
 .name { flex: none; width: 4.4rem; font-weight: 600; }

@@ -1,44 +1,54 @@
-// A list of ducks to choose from, each with its routine.
+// A list of ducks, each with its routine.
 import browser
 import ../art/duck_art { Pose }
 import ../art/point { at }
 import ../art/shapes
-import ../game
 import ../rules/advice { distance_to }
 import ../rules/duck { Duck }
 import ../rules/place { Place }
-import ../rules/ring { Pair }
+import ../rules/ring { Pair, Ring }
 import ../rules/routine { in_words }
 import ./moves { Tiles }
 
-// Each duck is measured against the closest one in the `yardstick` pond, if there is one.
-pub view DuckList(ducks: [Duck], chosen: [Duck], yardstick: Place?, on.toggle: Duck) {
+// Each duck is measured against the closest one in the `yardstick` pond, if there is one. `chosen`
+// is none in the past, where there's no choice to make.
+pub view DuckList(
+  ducks: [Duck],
+  chosen: List<Duck>?,
+  ponds: Ring,
+  yardstick: Place?,
+  on.toggle: Duck,
+) {
   <div class="ducks">
     if yardstick is some(pond) {
       <p class="yardstick">"Differences from the closest duck in {pond.title} ↓"</p>
     }
     for listed in ducks {
-      apart = if yardstick is some(pond) {
-        distance_to(game.current.ring, pond, listed)
+      apart = if yardstick is some(pond) { distance_to(ponds, pond, listed) } else { none }
+      if chosen is some(picked) {
+        <button
+          class="plain duck"
+          aria-label={listed.name()}
+          aria-describedby="about-{listed.id}"
+          aria-pressed={picked.has(listed)}
+          on.click={on.toggle(listed)}
+        >
+          <Particulars listed={listed} apart={apart}/>
+        </button>
       } else {
-        none
+        <div class="duck"><Particulars listed={listed} apart={apart}/></div>
       }
-      <button
-        class="plain duck"
-        aria-label={listed.name()}
-        aria-describedby="about-{listed.id}"
-        aria-pressed={chosen.has(listed)}
-        on.click={on.toggle(listed)}
-      >
-        <Portrait sitter={listed}/>
-        <span class="name">{listed.name()}</span>
-        <span class="about" id="about-{listed.id}">
-          <Tiles moves={listed.routine}/>
-          if apart is some(count) { <span class="apart">"{count}"</span> }
-        </span>
-      </button>
     }
   </div>
+}
+
+view Particulars(listed: Duck, apart: Int?) {
+  <Portrait sitter={listed}/>
+  <span class="name">{listed.name()}</span>
+  <span class="about" id="about-{listed.id}">
+    <Tiles moves={listed.routine}/>
+    if apart is some(count) { <span class="apart">"{count}"</span> }
+  </span>
 }
 
 // The parents line up with the list below them, so that each duckling's slips can be seen.

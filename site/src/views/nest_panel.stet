@@ -30,6 +30,7 @@ pub view NestPanel(nest: Encounter) {
     <DuckList
       ducks={nest.ducklings}
       chosen={game.brood}
+      ponds={game.current.ring}
       yardstick={far_tip(game.current.ring, game.destination)}
       on.toggle={game.toggle_duckling(value)}
     />

@@ -20,6 +20,7 @@ pub view PondPanel() {
       <DuckList
         ducks={@residents}
         chosen={game.suitors}
+        ponds={game.current.ring}
         yardstick={far_tip(game.current.ring, game.pond)}
         on.toggle={game.toggle_suitor(value)}
       />

@@ -1,19 +1,11 @@
 import json
-import test_tabs { BrowserTab, TestColor, css, in_row, wait }
-import ../helpers { map_color, open_game }
-import ../rules/comparison { distance }
+import test_tabs { css, wait }
+import ../helpers { expect_map, open_game, ribbons }
 import ../rules/duck { Temperament }
 import ../rules/fixtures { follow_advice, limits, valley_of }
 import ../rules/valley { Valley }
 
 with test_tabs
-
-const gold = TestColor { r: 0xf5, g: 0xbd, b: 0x2e, a: 255 }
-
-// The ponds from which a golden ribbon is painted to the next.
-fn ribbons(tab: BrowserTab) -> List<Place> {
-  Place.all.filter(pond => map_color(tab, "#land", layout.waypoint(pond)) == gold)
-}
 
 // From the west, the closest pairs differ by 2, 3, 0 and 6. Lily Mere is empty, and the ends differ
 // by 1.
@@ -86,52 +78,16 @@ test "a badge between two full ponds counts up to twenty-five" {
   expect tab.is_visible("25 willing pairs. Click to watch the closest two ducks.")
 }
 
-// How far apart each duck of a pond is from each one in the next.
-fn gaps_after(saved: Valley, at: Int) -> List<Int> {
-  (here, there) = (saved.ring.ducks(Place.all[at]), saved.ring.ducks(Place.all[(at + 1) % 7]))
-  here.flat_map(first => there.map(second => distance(first.routine, second.routine)))
-}
-
-// Works out the whole map from the ducks' routines, without asking the ring for its links.
-fn expect_map(tab: BrowserTab, saved: Valley, allowed: Int) {
-  var badges = List<Text>(), hearts = List<Text>(), linked = List<Place>()
-  for at, pond in Place.all {
-    gaps = gaps_after(saved, at)
-    willing = gaps.count(gap => gap <= allowed)
-    if not gaps.is_empty() { badges.push("{willing}") }
-    if willing > 0 {
-      hearts.push("{willing}")
-      linked.push(pond)
-    }
-  }
-
-  expect ribbons(tab) == linked
-  expect tab.texts(css(".trail")) == badges
-  expect tab.texts(css(".trail.linked[aria-label$='are linked']")) == hearts
-  expect tab.count(css(".trail.parted[aria-label$='are strangers']")) == badges.size - hearts.size
-
-  settled = Place.all.count(pond => saved.ring.ducks(pond).size > 0)
-  chain = linked.count(pond => pond != :east_end)
-  apart = gaps_after(saved, 6).min()
-  ends = if apart is some(gap) { "{gap} apart, {allowed + 1} needed" } else { "Yet to meet" }
-  expect tab.texts(css(".goals small")) == ["{settled} of 7 ponds", "{chain} of 6 links", ends]
-
-  is_met = [settled == 7, chain == 6, (apart else 0) > allowed]
-  for at, goal in ["Settle the ring", "Link the neighbors", "Part the two ends"] {
-    expect tab.name_of(in_row(goal, css(".tick"))) == if is_met[at] { "Done" } else { "To do" }
-  }
-}
-
 test "the map is right in every season of a game, for each temperament" {
   set_time_limit(120s)
   (temperament, allowed) = limits[each(0..4)]
   var saved = Valley(3, temperament)
   tab = open_game(saved)
-  expect_map(tab, saved, allowed)
+  expect_map(tab, saved.ring, allowed)
   while saved.completed_in is none {
     follow_advice(edit saved)
     tab.store(:local, "valley", json.encode(saved))
     wait(400ms)
-    expect_map(tab, saved, allowed)
+    expect_map(tab, saved.ring, allowed)
   }
 }

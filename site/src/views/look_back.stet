@@ -1,0 +1,75 @@
+// The valley as it stood at the start, or at the end of an earlier season.
+import icons { Icon }
+import ../game
+import ../looking_back
+import ../rules/advice { far_tip }
+import ../rules/place { Place }
+import ../rules/ring { Ring }
+import ./duck_layer { PastDuckLayer }
+import ./duck_list { DuckList }
+import ./goals { Goals }
+import ./moves { Legend }
+import ./timeline { Timeline, moment }
+import ./valley_map { ValleyMap }
+
+pub view LookBack() {
+  live past = game.current.history()
+  live seasons = game.current.past_ponds()
+  var chosen = game.current.season - 1
+  var pond = game.pond
+
+  // Another tab may replace the save with one that doesn't have the chosen season.
+  live season = if @past.first_season <= @chosen <= @past.last_season() {
+    @chosen
+  } else {
+    @past.last_season()
+  }
+
+  live ponds = @seasons[@season - @past.first_season]
+
+  <div class="valley">
+    <div class="picture">
+      <ValleyMap ponds={@ponds} highlighted={@pond} on.choose={@pond = value}>
+        <PastDuckLayer ponds={@ponds} season={@season} on.choose={@pond = value}/>
+      </ValleyMap>
+      <p class="stamp" aria-hidden="true"><Icon name={icons.history}/>{moment(@season)}</p>
+    </div>
+    <Goals ponds={@ponds}/>
+  </div>
+  <aside aria-label="Looking back">
+    <section class="step">
+      <header>
+        <h2 id="past-title">{moment(@season)}</h2>
+        <button class="primary small" on.click={looking_back.leave()}>"Back to the game"</button>
+      </header>
+      <Timeline
+        first={@past.first_season}
+        last={@past.last_season()}
+        season={@season}
+        on.go={@chosen = value}
+      />
+      if @past.first_season > 0 {
+        <p class="unrecorded muted">
+          "This history begins at the end of season {@past.first_season}. Earlier seasons weren’t recorded."
+        </p>
+      }
+    </section>
+    <PastPond ponds={@ponds} pond={@pond}/>
+  </aside>
+}
+
+view PastPond(ponds: Ring, pond: Place) {
+  <section class="step">
+    <header><h3 id="past-pond">{pond.title}</h3><Legend/></header>
+    if ponds.ducks(pond).is_empty() {
+      <p class="muted">"Nobody lived here yet."</p>
+    } else {
+      <DuckList
+        ducks={ponds.ducks(pond)}
+        chosen={none}
+        ponds={ponds}
+        yardstick={far_tip(ponds, pond)}
+      />
+    }
+  </section>
+}
