@@ -31,6 +31,12 @@ pub fn Duck.name(self) -> Text {
   if round == 0 { name } else { "{name} {round + 1}" }
 }
 
+// Names one or more ducks, as in "Pip, Mabel and Otto".
+pub fn listed(ducks: [Duck]) -> Text {
+  (called, last) = (ducks.map(one => one.name()), ducks.size - 1)
+  if last == 0 { called[0] } else { "{called[..last].join(", ")} and {called[last]}" }
+}
+
 pub fn Duck.differences(self, other: Duck) -> Int { distance(@routine, other.routine) }
 
 pub fn will_pair(first: Duck, second: Duck, temperament: Temperament) -> Bool {

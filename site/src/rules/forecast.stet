@@ -1,12 +1,12 @@
 // Says what settling a brood would do, before the season's visitors have had their turn.
-import ./duck { Duck }
+import ./duck { Duck, listed }
 import ./place { Place }
 import ./valley { Valley }
 
 pub fn consequences(game: Valley, brood: [Duck], destination: Place) -> List<Text> {
   var sentences = List<Text>(), after = copy game.ring
   after.admit(destination, brood)
-  leaving = game.ring.displaced(destination, brood.size).map(elder => elder.name())
+  leaving = game.ring.displaced(destination, brood.size)
   if not leaving.is_empty() {
     sentences.push("{listed(leaving)} will fly off to make room.")
   }
@@ -23,9 +23,4 @@ pub fn consequences(game: Valley, brood: [Duck], destination: Place) -> List<Tex
   }
 
   sentences
-}
-
-fn listed(names: [Text]) -> Text {
-  last = names.size - 1
-  if last == 0 { names[0] } else { "{names[..last].join(", ")} and {names[last]}" }
 }

@@ -391,6 +391,10 @@ pub fn Valley.last_visits(self) -> List<Encounter> {
   @notebook.filter(entry => entry.is_visit() and entry.season == @season - 1)
 }
 
+pub fn Valley.noted_in(self, season: Int) -> List<Encounter> {
+  @notebook.filter(entry => entry.season == season)
+}
+
 // With nothing recorded, history begins with the ponds as they are. They only change as a season
 // ends, so that's how the last one left them.
 pub fn Valley.history(self) -> History {

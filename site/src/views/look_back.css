@@ -27,4 +27,4 @@
 }
 
 .step h3 { margin: 0; font: 700 1.05rem var(--font-heading); }
-.unrecorded { font-size: 0.85rem; }
+p.muted { margin: 0; font-size: 0.85rem; }

@@ -9,6 +9,7 @@ import ./duck_layer { PastDuckLayer }
 import ./duck_list { DuckList }
 import ./goals { Goals }
 import ./moves { Legend }
+import ./season_events { Outcome, SeasonEvents }
 import ./timeline { Timeline, moment }
 import ./valley_map { ValleyMap }
 
@@ -25,7 +26,8 @@ pub view LookBack() {
     @past.last_season()
   }
 
-  live ponds = @seasons[@season - @past.first_season]
+  live position = @season - @past.first_season
+  live ponds = @seasons[@position]
 
   <div class="valley">
     <div class="picture">
@@ -54,6 +56,13 @@ pub view LookBack() {
         </p>
       }
     </section>
+    <SeasonEvents season={@season}>
+      if @position > 0 {
+        <Outcome ending={@past.endings[@position - 1]} before={@seasons[@position - 1]} after={@ponds}/>
+      } else {
+        <p class="muted">"Only the notebook remembers this season, so what it changed isn’t known."</p>
+      }
+    </SeasonEvents>
     <PastPond ponds={@ponds} pond={@pond}/>
   </aside>
 }

@@ -35,7 +35,7 @@ pub view RecentVisits() {
   }
 }
 
-view Entries(entries: [Encounter]) {
+pub view Entries(entries: [Encounter]) {
   <ul class="entries">
     for index, entry in entries key index {
       <li class.refused={entry.is_refusal()}>
