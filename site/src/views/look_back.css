@@ -1,6 +1,6 @@
 /* The past is an old photograph: faded, mounted in a frame, and dated in its corner. */
 .picture { position: relative; container-type: inline-size; }
-.picture :global(#land) { filter: sepia(0.5) saturate(0.85); }
+.picture :global(#land) { filter: sepia(0.38) brightness(0.95); }
 
 .picture::after {
   content: "";
@@ -28,3 +28,8 @@
 
 .step h3 { margin: 0; font: 700 1.05rem var(--font-heading); }
 p.muted { margin: 0; font-size: 0.85rem; }
+
+/* Where the panel scrolls by itself, the way through the seasons stays in view. */
+@media (width > 60rem) and (height > 42rem) {
+  .when { position: sticky; top: -0.75rem; z-index: 1; margin-block: -0.75rem -0.4rem; padding-block: 0.75rem 0.4rem; background: var(--sheet); }
+}

@@ -7,6 +7,7 @@ import ../rules/place { Place }
 import ../rules/ring { Ring }
 import ./duck_layer { PastDuckLayer }
 import ./duck_list { DuckList }
+import ./gap_chart { GapChart }
 import ./goals { Goals }
 import ./moves { Legend }
 import ./season_events { Outcome, SeasonEvents }
@@ -29,21 +30,27 @@ pub view LookBack() {
   live position = @season - @past.first_season
   live ponds = @seasons[@position]
 
+  fn open_pond(place: Place) {
+    @pond = place
+    Window.scroll_into_view("past-ducks")
+  }
+
   <div class="valley">
     <div class="picture">
-      <ValleyMap ponds={@ponds} highlighted={@pond} on.choose={@pond = value}>
-        <PastDuckLayer ponds={@ponds} season={@season} on.choose={@pond = value}/>
+      <ValleyMap ponds={@ponds} highlighted={@pond} on.choose={open_pond(value)}>
+        <PastDuckLayer ponds={@ponds} season={@season} on.choose={open_pond(value)}/>
       </ValleyMap>
       <p class="stamp" aria-hidden="true"><Icon name={icons.history}/>{moment(@season)}</p>
     </div>
     <Goals ponds={@ponds}/>
   </div>
   <aside aria-label="Looking back">
-    <section class="step">
+    <section class="step when">
       <header>
         <h2 id="past-title">{moment(@season)}</h2>
         <button class="primary small" on.click={looking_back.leave()}>"Back to the game"</button>
       </header>
+      <GapChart seasons={@seasons} first={@past.first_season} season={@season}/>
       <Timeline
         first={@past.first_season}
         last={@past.last_season()}
@@ -68,7 +75,7 @@ pub view LookBack() {
 }
 
 view PastPond(ponds: Ring, pond: Place) {
-  <section class="step">
+  <section id="past-ducks" class="step">
     <header><h3 id="past-pond">{pond.title}</h3><Legend/></header>
     if ponds.ducks(pond).is_empty() {
       <p class="muted">"Nobody lived here yet."</p>

@@ -1,5 +1,7 @@
 .timeline { display: grid; gap: 0.3rem; }
-input { width: 100%; margin: 0; accent-color: var(--past); }
+
+/* The middle of its thumb lines up with the seasons in the chart above. */
+input { width: calc(91.5% + 16px); margin: -0.4rem 0 0 calc(5.5% - 8px); }
 
 .controls { display: flex; justify-content: center; gap: 0.4rem; }
 .controls button { min-width: 3rem; }
