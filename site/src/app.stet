@@ -9,6 +9,7 @@ import ./overlay
 import ./sound
 import ./views/coach { Coach }
 import ./views/duck_layer { DuckLayer }
+import ./views/family { FamilyDialog }
 import ./views/finale { Finale }
 import ./views/goals { Goals }
 import ./views/guide { Guide }
@@ -72,6 +73,7 @@ view Page() {
     none => {}
   }
   <ReplayDialog/>
+  <FamilyDialog/>
   <tooltips.Tooltips/>
   <dialog.ConfirmDialog/>
   <toasts.ToastList/>

@@ -4,15 +4,16 @@ import icons { Icon }
 import ../art/stage
 import ../rules/comparison { Beat, line_up }
 import ../rules/duck { Temperament, will_pair }
+import ../rules/encounter { Encounter }
 import ../rules/ring { Pair }
-import ../rules/routine { Move }
 import ../sound
-import ./moves { Tile }
+import ./family
+import ./score { Score }
 
 const beat_ms = 700.0
 
 // The answer is there from the start, so nobody has to sit through the dance to get on.
-pub view Courtship(pair: Pair, temperament: Temperament) {
+pub view Courtship(pair: Pair, temperament: Temperament, notebook: [Encounter]) {
   live beats = line_up(pair.first.routine, pair.second.routine)
   live is_willing = will_pair(pair.first, pair.second, temperament)
   var showings = 0
@@ -52,6 +53,13 @@ pub view Courtship(pair: Pair, temperament: Temperament) {
       </button>
     </div>
     <Score pair={pair} beats={@beats} playing={@playing}/>
+    <div class="kin">
+      for dancer in [pair.first, pair.second] key dancer.id {
+        <button class="ghost small" on.click={family.show(notebook, :family(dancer))}>
+          <Icon name={family.icon}/>"{dancer.name()}’s family"
+        </button>
+      }
+    </div>
   </div>
 }
 
@@ -59,33 +67,4 @@ pub view Courtship(pair: Pair, temperament: Temperament) {
 fn sound_out(beat: Beat) {
   if beat.first() is some(move) { sound.play(move, 1.0) }
   if beat.second() is some(move) { sound.play(move, 1.25) }
-}
-
-table mark_of(beat: Beat) -> Str {
-  :same(_)       => ""
-  :changed(_, _) => "changed"
-  :dropped(_)    => "dropped"
-  :added(_)      => "added"
-}
-
-view Score(pair: Pair, beats: [Beat], playing: Int?) {
-  <div class="score">
-    <div class="dancers"><span>{pair.first.name()}</span><span>{pair.second.name()}</span></div>
-    <ol>
-      for index, beat in beats key index {
-        <li class.different={beat.is_difference()} class.playing={playing == index}>
-          <Slot move={beat.first()}/>
-          <Slot move={beat.second()}/>
-          <small>{mark_of(beat)}</small>
-        </li>
-      }
-    </ol>
-  </div>
-}
-
-view Slot(move: Move?) {
-  match move {
-    some(made) => <Tile move={made}/>
-    none => <span class="rest" role="img" aria-label="no move"></span>
-  }
 }

@@ -1,5 +1,9 @@
 .ducks { display: grid; gap: 3px; }
-.yardstick { margin: 0 0.7rem 0 0; font-size: 0.78rem; text-align: end; color: var(--muted-foreground); }
+.yardstick { margin: 0 2.8rem 0 0; font-size: 0.78rem; text-align: end; color: var(--muted-foreground); }
+
+.line { display: grid; grid-template-columns: minmax(0, 1fr) 2rem; gap: 2px; }
+.family { display: grid; place-items: center; min-height: 1.5rem; border-radius: 10px; color: var(--past); cursor: pointer; }
+.family:hover { background: var(--chosen); }
 
 .duck, .parent {
   display: flex;
@@ -12,7 +16,7 @@
 }
 
 .parent { padding-block: 0; border-color: transparent; }
-.parent small { width: 2.75rem; }
+.parent small { flex: none; width: var(--portrait, 2.75rem); }
 
 button.duck { cursor: pointer; }
 button.duck:hover { border-color: var(--gold); }
@@ -24,6 +28,8 @@ canvas { flex: none; width: var(--portrait, 2.75rem); aspect-ratio: 60 / 42; }
 .apart { font-weight: 700; }
 
 @media (max-width: 26rem) {
-  .duck, .parent { --tile: min(1.15rem, 4.6vw); gap: 0.3rem; }
+  .duck, .parent { --tile: min(1.15rem, 4.1vw); --portrait: 2.3rem; gap: 0.25rem; padding-inline: 0.3rem; }
+  .name { width: 17vw; font-size: 0.85rem; }
+  .parent small { font-size: 0.7rem; }
   .duck { padding-block: 5px; }
 }

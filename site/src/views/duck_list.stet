@@ -1,13 +1,16 @@
 // A list of ducks, each with its routine.
 import browser
+import icons { Icon }
 import ../art/duck_art { Pose }
 import ../art/point { at }
 import ../art/shapes
+import ../game
 import ../rules/advice { distance_to }
 import ../rules/duck { Duck }
 import ../rules/place { Place }
 import ../rules/ring { Pair, Ring }
 import ../rules/routine { in_words }
+import ./family
 import ./moves { Tiles }
 
 // Each duck is measured against the closest one in the `yardstick` pond, if there is one. `chosen`
@@ -25,19 +28,22 @@ pub view DuckList(
     }
     for listed in ducks {
       apart = if yardstick is some(pond) { distance_to(ponds, pond, listed) } else { none }
-      if chosen is some(picked) {
-        <button
-          class="plain duck"
-          aria-label={listed.name()}
-          aria-describedby="about-{listed.id}"
-          aria-pressed={picked.has(listed)}
-          on.click={on.toggle(listed)}
-        >
-          <Particulars listed={listed} apart={apart}/>
-        </button>
-      } else {
-        <div class="duck"><Particulars listed={listed} apart={apart}/></div>
-      }
+      <div class="line">
+        if chosen is some(picked) {
+          <button
+            class="plain duck"
+            aria-label={listed.name()}
+            aria-describedby="about-{listed.id}"
+            aria-pressed={picked.has(listed)}
+            on.click={on.toggle(listed)}
+          >
+            <Particulars listed={listed} apart={apart}/>
+          </button>
+        } else {
+          <div class="duck"><Particulars listed={listed} apart={apart}/></div>
+        }
+        <FamilyButton subject={listed}/>
+      </div>
     }
   </div>
 }
@@ -55,13 +61,29 @@ view Particulars(listed: Duck, apart: Int?) {
 pub view Parents(pair: Pair) {
   <div role="group" aria-label="Parents">
     for parent in [pair.first, pair.second] {
-      <div class="parent">
-        <small class="muted">"parent"</small>
-        <span class="name">{parent.name()}</span>
-        <Tiles moves={parent.routine}/>
+      <div class="line">
+        <div class="parent">
+          <small class="muted">"parent"</small>
+          <span class="name">{parent.name()}</span>
+          <Tiles moves={parent.routine}/>
+        </div>
+        <FamilyButton subject={parent}/>
       </div>
     }
   </div>
+}
+
+view FamilyButton(subject: Duck) {
+  live label = "{subject.name()}’s family"
+
+  <button
+    class="plain family"
+    aria-label={@label}
+    data-tip="Family"
+    on.click={family.show(game.current.notebook, :family(subject))}
+  >
+    <Icon name={family.icon}/>
+  </button>
 }
 
 pub view Portrait(sitter: Duck) {

@@ -27,7 +27,11 @@ pub view Finale(on.close) {
         </li>
       }
     </ol>
-    <Courtship pair={strangers} temperament={game.current.temperament}/>
+    <Courtship
+      pair={strangers}
+      temperament={game.current.temperament}
+      notebook={game.current.notebook}
+    />
     <p class="muted">
       "So is this one species, or two? Greenish warblers raise the same question. They spread around "
       "the Tibetan Plateau, and the two kinds that meet in Siberia ignore each other’s songs."

@@ -65,9 +65,15 @@ pub view LookBack() {
     </section>
     <SeasonEvents season={@season}>
       if @position > 0 {
-        <Outcome ending={@past.endings[@position - 1]} before={@seasons[@position - 1]} after={@ponds}/>
+        <Outcome
+          ending={@past.endings[@position - 1]}
+          before={@seasons[@position - 1]}
+          after={@ponds}
+        />
       } else {
-        <p class="muted">"Only the notebook remembers this season, so what it changed isn’t known."</p>
+        <p class="muted">
+          "Only the notebook remembers this season, so what it changed isn’t known."
+        </p>
       }
     </SeasonEvents>
     <PastPond ponds={@ponds} pond={@pond}/>

@@ -25,7 +25,7 @@ test "the chosen ducklings settle in the chosen pond, with the routines that wer
   tab = hatch_at_home()
   expect tab.texts(css(".duck .name")) == clutch
   expect tab.texts(css(".duck .apart"))[..4] == ["0", "0", "1", "1"]
-  expect tiles_in(tab, ".parent:last-child .tiles") == "bbww"
+  expect tiles_in(tab, ".line:last-child .parent .tiles") == "bbww"
   shown = tiles_in(tab, "[aria-label='Rollo 2'] .tiles")
   for target in ["On to Alder Tarn", "Rollo 2", "Opal 2"] { tab.click(target) }
   expect tab.texts(css(".forecast")) == ["This links Home Pond and Alder Tarn."]

@@ -26,7 +26,11 @@ pub view PondPanel() {
       />
     }
     if game.couple is some(pair) {
-      <Courtship pair={pair} temperament={game.current.temperament}/>
+      <Courtship
+        pair={pair}
+        temperament={game.current.temperament}
+        notebook={game.current.notebook}
+      />
       <footer>
         <button class="primary" disabled={not game.can_hatch} on.click={game.hatch()}>
           "Hatch their clutch"

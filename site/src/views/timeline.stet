@@ -1,5 +1,7 @@
 // Goes through the seasons: by dragging, a step at a time, or by letting them play.
 import icons { Icon }
+import ./family
+import ./replay
 
 const season_length = 1500ms
 
@@ -11,7 +13,8 @@ pub view Timeline(first: Int, last: Int, season: Int, on.go: Int) {
   var is_playing = false
 
   task play_on {
-    run while @is_playing
+    // It waits for a dialog, or the button that opened that would be gone when it closes.
+    run while @is_playing and not replay.is_open and not family.is_open
     restart on season
 
     await sleep(season_length)
