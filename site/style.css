@@ -38,4 +38,5 @@ h2 { font-family: var(--font-heading); }
 
 dialog { background: var(--sheet); }
 dialog.roomy { width: 40rem; }
+dialog.kinship { width: 44rem; padding-top: 0; scroll-padding-top: 6rem; }
 dialog.roomy h2 { font-size: 1.5rem; }

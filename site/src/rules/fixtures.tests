@@ -134,3 +134,18 @@ pub fn play_on(edit game: Valley, seasons: Int) {
   goal = game.season + seasons
   while game.season < goal { game.play(any_turn(game, edit rng)) }
 }
+
+// Both ends breed by turns, each time from their youngest, and they're too far apart to ever mix.
+// So their lines grow by a duck every other season.
+pub fn long_game(seasons: Int) -> Valley {
+  var game = valley_of(["bbbbbbbb bbbbbbbb", "", "", "", "", "", "ssssssss ssssssss"])
+  for season in 0..seasons {
+    end = if season % 2 == 0 { Place.west_end } else { Place.east_end }
+    [first, second, ..] = game.ring.ducks(end).reversed() else panic("an end has a pair")
+    game.court(end, Pair { first, second })
+    nest = copy game.nest else panic("an end's ducks dance alike")
+    game.settle(nest.ducklings[..2].map(duckling => duckling.id), end)
+  }
+
+  game
+}

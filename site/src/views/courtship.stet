@@ -59,6 +59,9 @@ pub view Courtship(pair: Pair, temperament: Temperament, notebook: [Encounter]) 
           <Icon name={family.icon}/>"{dancer.name()}’s family"
         </button>
       }
+      <button class="ghost small" on.click={family.show(notebook, :parting(pair))}>
+        <Icon name={icons.split}/>"How they parted"
+      </button>
     </div>
   </div>
 }

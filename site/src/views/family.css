@@ -1,4 +1,16 @@
-header { display: flex; align-items: center; gap: 0.4rem; margin-bottom: 0.75rem; }
+/* The way out stays in view, however long a line is. */
+header {
+  position: sticky;
+  top: 0;
+  z-index: 1;
+  display: flex;
+  align-items: center;
+  gap: 0.4rem;
+  margin: 0;
+  padding-block: 1.1rem 0.75rem;
+  background: var(--sheet);
+}
+
 header button { flex: none; }
 h2 { flex: 1; margin: 0; outline: none; }
 p { margin: 0; }

@@ -1,4 +1,4 @@
-// A dialog about where a duck came from. Each parent opens in turn, and "Back" retraces the way.
+// A dialog about where ducks came from. Each relative opens in turn, and "Back" retraces the way.
 import icons { Icon }
 import widgets/dialog
 import ../rules/comparison { line_up }
@@ -8,11 +8,12 @@ import ../rules/lineage { kin_of }
 import ../rules/ring { Pair }
 import ./duck_list { Portrait }
 import ./moves { Tiles }
+import ./parting { HowTheyParted }
 import ./score { Score }
 
 pub const icon = icons.git_fork
 
-pub type Topic = family(Duck)
+pub type Topic = family(Duck) | parting(Pair)
 
 // It keeps its own notebook, since another tab may start a new valley while it's open.
 var notebook = List<Encounter>()
@@ -38,6 +39,7 @@ fn go_back() {
 fn title_of(topic: Topic) -> Text {
   match topic {
     :family(subject) => "{subject.name()}’s family"
+    :parting(pair) => "How {pair.first.name()} and {pair.second.name()} parted"
   }
 }
 
@@ -50,10 +52,11 @@ pub view FamilyDialog() {
       if @trail.size > 1 {
         <button class="small" on.click={go_back()}><Icon name={icons.arrow_left}/>"Back"</button>
       }
-      <button class="small" on.click={@trail = []}>"Done"</button>
+      <button class="small" on.click={@trail = []}>"Close"</button>
     </header>
     match topic {
       :family(subject) => <Family subject={subject}/>
+      :parting(pair) => <HowTheyParted notebook={@notebook} pair={pair} on.open={go_on_to(value)}/>
     }
   </dialog.Dialog>
 }

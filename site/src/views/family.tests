@@ -1,7 +1,7 @@
 import json
 import test_tabs { BrowserTab, css, open_tab, wait }
-import ../helpers { click_through_season, go_to_season, open_game, open_save, tiles_in }
-import ../rules/fixtures { after_short_game, initials_of, named, older_save }
+import ../helpers { click_through_season, go_to_season, open_game, open_short_game, tiles_in }
+import ../rules/fixtures { after_short_game, initials_of, named }
 
 with test_tabs
 
@@ -15,15 +15,6 @@ fn marks(tab: BrowserTab, parent: Int) -> Int {
 }
 
 fn in_family(label: Str) -> Text { css(".kinship button", text: label) }
-
-// The short game has just been won, perhaps after carrying on from an older save.
-pub fn open_short_game(is_older: Bool) -> BrowserTab {
-  if not is_older { return open_game(after_short_game()) }
-  tab = open_save(older_save())
-  for season in 5..=6 { click_through_season(tab, season) }
-  tab.click("Watch them swim")
-  tab
-}
 
 test "a family gives a duck's hatching and its parents, who open in turn" {
   tab = open_short_game(each(false, true))
@@ -89,7 +80,7 @@ test "the seasons wait while a family is open" {
   tab = open_game(after_short_game())
   for target in ["Look back", "Play", "Pip’s family"] { tab.click(target) }
   wait(5s)
-  tab.click("Done")
+  tab.click("Close")
   expect tab.texts(css("#past-title")) == ["The start"]
   wait(1600ms)
   expect tab.texts(css("#past-title")) == ["End of season 1"]
@@ -109,7 +100,7 @@ test "looking at history changes neither the save, the choices nor the rest of t
     "Willow Pool and Home Pond are linked",
     "Close",
     "Gus’s family",
-    "Done",
+    "Close",
     "Back to the game",
   ] {
     tab.click(target)

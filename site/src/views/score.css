@@ -35,3 +35,8 @@ li small { font-size: clamp(0.55rem, 2.3cqw, 0.68rem); line-height: 1.2; letter-
   li { padding: 3px 1px; }
   li small { writing-mode: vertical-rl; font-size: 0.68rem; }
 }
+
+/* With no names beside it, a single routine has room for level marks in a narrower space. */
+@container (min-width: 15rem) {
+  li small.level { writing-mode: horizontal-tb; font-size: 0.58rem; }
+}

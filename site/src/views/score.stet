@@ -1,5 +1,5 @@
 // Two routines, lined up with their differences marked.
-import ../rules/comparison { Beat }
+import ../rules/comparison { Beat, line_up }
 import ../rules/ring { Pair }
 import ../rules/routine { Move }
 import ./moves { Tile }
@@ -20,6 +20,20 @@ pub view Score(pair: Pair, beats: [Beat], playing: Int? = none) {
           <Slot move={beat.first()}/>
           <Slot move={beat.second()}/>
           <small>{mark_of(beat)}</small>
+        </li>
+      }
+    </ol>
+  </div>
+}
+
+// Just the second routine, marked where it differs from the first.
+pub view Changes(from: [Move], to: [Move]) {
+  <div class="score">
+    <ol>
+      for index, beat in line_up(from, to) key index {
+        <li class.different={beat.is_difference()}>
+          <Slot move={beat.second()}/>
+          if beat.is_difference() { <small class="level">{mark_of(beat)}</small> }
         </li>
       }
     </ol>
