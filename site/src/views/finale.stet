@@ -1,7 +1,9 @@
 // The dialog that shows off a complete ring.
+import icons { Icon }
 import widgets/dialog
 import ../game
 import ../overlay
+import ../rules/parade { parade }
 import ../rules/place { Place }
 import ./courtship { Courtship }
 import ./duck_list { Portrait }
@@ -10,6 +12,7 @@ import ./moves { Tiles }
 pub view Finale(on.close) {
   :parted(strangers) = game.current.ring.link(:east_end, game.current.temperament) else return
   seasons = game.current.completed_in else return
+  row = parade(game.current.ring, game.current.temperament) else return
 
   <dialog.Dialog class="roomy" aria-label="A ring species" on.close={on.close()}>
     <hgroup>
@@ -19,11 +22,20 @@ pub view Finale(on.close) {
         "even the closest two ducks swim past each other."
       </p>
     </hgroup>
-    <ol class="parade" aria-label="The youngest duck of each pond">
-      for pond in Place.all {
-        youngest = game.current.ring.ducks(pond).last() else continue
-        <li>
-          <Portrait sitter={youngest}/><Tiles moves={youngest.routine}/><small>{pond.title}</small>
+    <ol class="parade" aria-label="A chain of willing neighbors, from west to east">
+      for at, stop in row key at {
+        <li class.double={stop.ducks().size == 2}>
+          if at > 0 { <span class="bond"><Icon name={icons.heart}/></span> }
+          <div class="sitters">
+            for sitter in stop.ducks() {
+              <div class="sitter">
+                <Portrait sitter={sitter}/>
+                <Tiles moves={sitter.routine}/>
+                <strong>{sitter.name()}</strong>
+              </div>
+            }
+          </div>
+          <small>{Place.all[at].title}</small>
         </li>
       }
     </ol>

@@ -1,7 +1,11 @@
 import test_tabs { BrowserTab, css }
 import ../helpers { expect_refusal, open_game, tiles_in }
 import ../rules/advice { advise }
-import ../rules/fixtures { completed_valley, follow_advice, initials_of, limits, valley_of }
+import ../rules/duck { Duck }
+import ../rules/fixtures {
+  after_short_game, completed_valley, follow_advice, initials_of, limits, named, pair_named,
+  valley_of,
+}
 import ../rules/ring { Pair }
 import ../rules/valley { Valley }
 
@@ -44,20 +48,56 @@ test "a whole game can be played to its finale" with test_tabs {
   expect tab.texts(css("#season")) == ["Season 1"]
 }
 
-test "the finale shows each pond's youngest duck, and the ends' closest pair" with test_tabs {
+// Expects the row's ducks to live in their ponds, and to be willing across each link.
+fn read_parade(tab: BrowserTab, saved: Valley, allowed: Int) -> List<Duck> {
+  var row = List<Duck>()
+  for at, pond in Place.all {
+    stop = ".parade li:nth-child({at + 1})"
+    shown = tab.texts(css("{stop} strong")).map(name => named(saved, name))
+    for side, sitter in shown {
+      expect saved.ring.ducks(pond).has(sitter)
+      expect tiles_in(tab, "{stop} .sitter:nth-child({side + 1}) .tiles")
+        == initials_of(sitter.routine)
+    }
+
+    if row.last() is some(across) { expect across.differences(shown[0]) <= allowed }
+    row += shown
+  }
+
+  row
+}
+
+test "the short game's finale shows seven ducks" with test_tabs {
+  tab = open_game(after_short_game())
+  tab.click("See your ring")
+  expect read_parade(tab, after_short_game(), 2).size == 7
+}
+
+test "a pond that's linked through different ducks shows one on each side" with test_tabs {
+  var saved = valley_of(["bbbb bbbb", "bbbb", "bbbb", "ssss bbbb", "ssss", "ssss", "ssss"])
+  saved.court(:west_end, pair_named(saved, "Pip Mabel"))
+  saved.release()
+  tab = open_game(saved)
+  tab.resize(360, 700)
+  tab.click("See your ring")
+  expect read_parade(tab, saved, 2).map(sitter => initials_of(sitter.routine)).join(" ")
+    == "bbbb bbbb bbbb bbbb ssss ssss ssss ssss"
+  expect tab.count(css(".parade li:nth-child(4) .sitter")) == 2
+  expect not tab.overflows_horizontally(css("dialog"))
+}
+
+test "the finale shows a chain of living, willing ducks, and the ends' closest pair"
+    with test_tabs {
   (temperament, allowed) = limits[each(0..4)]
   saved = completed_valley(3, temperament)
   tab = open_game(saved)
   tab.click("See your ring")
   expect tab.texts(css("dialog h2")) == ["A ring species, in {saved.season - 1} seasons!"]
-  expect tab.texts(css(".parade li")) == [
+  expect tab.texts(css(".parade small")) == [
     "Sunset Bay", "Reed Marsh", "Willow Pool", "Home Pond", "Alder Tarn", "Lily Mere",
     "Sunrise Bay",
   ]
-  for at, pond in Place.all {
-    youngest = saved.ring.ducks(pond).max_by(resident => resident.id) else panic("it's settled")
-    expect tiles_in(tab, ".parade li:nth-child({at + 1}) .tiles") == initials_of(youngest.routine)
-  }
+  _ = read_parade(tab, saved, allowed)
 
   (east, west) = (saved.ring.ducks(:east_end), saved.ring.ducks(:west_end))
   pairs = east.flat_map(first => west.map(second => Pair { first, second }))
