@@ -95,7 +95,11 @@ fn animate(canvas: HTMLCanvasElement, draw: fn(Pen, F64, F64)) {
 
 fn draw_frame(pen: Pen, time: F64, seconds: F64) {
   var cast = cues.for_valley(game.current, game.next_move == :complete, time)
-  if @visiting is not :over { cues.keep_visitors(edit cast, @visits) }
+  if @visiting is not :over {
+    cues.make_way(edit cast, game.current.ring, @visits)
+    cues.keep_visitors(edit cast, @visits)
+  }
+
   if @visiting is :flying(round) | :courting(round) { cues.send_visitors(edit cast, round) }
   flock.advance(edit @sprites, cast, seconds)
 

@@ -6,7 +6,8 @@ import ../rules/valley { Valley }
 
 // Whether a red cross hangs over the spot where a visitor lands.
 fn shows_refusal(tab: BrowserTab, from: Place, to: Place) -> Bool {
-  landing = layout.center(to).toward(layout.center(from), 0.1)
+  is_from_right = layout.center(from).x > layout.center(to).x
+  landing = layout.center(to).moved(if is_from_right { 97.0 } else { -97.0 }, -15.0)
   color = map_color(tab, "#ducks", landing.moved(0.0, -66.0))
   (color.r, color.g) == (0xbb, 0x2f)
 }
@@ -60,4 +61,19 @@ test "a visitor that has since flown off to make room is still seen to visit" wi
   expect visitor_names(saved) == ["Mabel to Willow Pool", "Fern to Home Pond"]
   expect not saved.ring.ducks(:home).has(dancer(1, "bbbb"))
   expect refusals_seen(saved) == [:willow_pool]
+}
+
+test "a visitor has open water between it and a full pond's residents" with test_tabs {
+  full = "ssss ssss ssss ssss ssss"
+  var saved = valley_of(["", "", full, "bbbb bbbb bbbb bbbb bbbb"])
+  saved.court(:home, Pair { first: dancer(5, "bbbb"), second: dancer(6, "bbbb") })
+  saved.release()
+  visit = saved.last_visits()[0]
+  side = if visit.to == :home { -1.0 } else { 1.0 }
+  tab = open_game(saved)
+  wait(5500ms)
+  colors = [32.0, 65.0, 97.0].map(
+    x => map_color(tab, "#ducks", layout.center(visit.to).moved(side * x, -27.0))
+  )
+  expect colors.map(color => color.a == 255) == [true, false, true]
 }
