@@ -25,6 +25,10 @@ import ./views/valley_map { ValleyMap }
 claim never uses Storage except [Storage.get, game.play, game.start_over]
 claim never uses game.start_over except [new_valley.StartOver]
 
+// Only the map and the panels of the present make a move, so looking back and the families
+// never do.
+claim never uses game.play except [Present]
+
 view Page() {
   <main on.keydown.escape={if looking_back.is_on { looking_back.leave() }}>
     <header>

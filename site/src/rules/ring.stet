@@ -79,6 +79,11 @@ pub fn Ring.admit(edit self, place: Place, newcomers: [Duck]) {
   // A pond never dwindles, so one that's settled stays settled.
   claim @ducks(place).size >= old @ducks(place).size
 
+  // Ducklings that are younger than every resident can't be mistaken for one.
+  spec are_new = are_distinct(newcomers)
+    and every newcomer in newcomers { old @has_ids_below(newcomer.id) }
+  claim if are_new and old @has_distinct_ids() { @has_distinct_ids() }
+
   leaving = @displaced(place, newcomers.size).size
   @ponds[Int(place)] = @ducks(place)[leaving..] + newcomers
 }

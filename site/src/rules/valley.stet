@@ -110,6 +110,8 @@ spec fn Turn.sends(self, duckling: Duck, pond: Place) -> Bool {
 
 // Another tab may have played on, or started a new valley, since the turn's choices were shown.
 pub fn Valley.play(edit self, turn: Turn) {
+  claim @carries_on_from(old self)
+
   // No duck moves into a pond unless the player sent it there, or it's a visitor's duckling.
   claim every pond: Place {
     every resident in @ring.ducks(pond) {
@@ -187,6 +189,7 @@ pub fn Valley.court(edit self, place: Place, pair: Pair) {
   claim @notebook.size <= old @notebook.size + 1
   claim if not is_willing and old @notes_refusal(place, pair) { identical(self, old self) }
   claim keeps(@notebook, old @notebook) and @ring == old @ring and @season == old @season
+  claim @carries_on_from(old self)
 
   if not @can_court(place, pair) { return }
   var entry = Encounter { season: @season, from: place, to: place, pair, ducklings: [] }
@@ -201,6 +204,9 @@ pub fn Valley.court(edit self, place: Place, pair: Pair) {
   }
 
   @notebook.push(entry)
+  if @recorded is some(past) {
+    proof history.seasons_stay(past, old @notebook, past, @notebook, past.endings.size)
+  }
 }
 
 // The nest's ducklings that have these ids.
@@ -212,6 +218,8 @@ pub fn Valley.brood(self, ids: [Size]) -> List<Duck> {
   claim if @nest is some(nest) {
     every duckling in nest.ducklings { result.has(duckling) == ids.has(duckling.id) }
   }
+
+  claim are_distinct(result)
 
   nest = @nest else return []
   nest.ducklings.filter(duckling => ids.has(duckling.id))
@@ -232,7 +240,7 @@ pub fn Valley.settle(edit self, ids: [Size], place: Place) {
   spec is_allowed = old @can_settle(ids, place)
   spec chosen = old @brood(ids)
   claim if is_allowed { @is_a_season_after(old self) } else { identical(self, old self) }
-  claim keeps(@notebook, old @notebook)
+  claim @carries_on_from(old self)
 
   // Just the chosen ducklings arrive, in the chosen pond. Any other newcomer is a visitor's.
   claim if is_allowed {
@@ -254,7 +262,7 @@ pub fn Valley.settle(edit self, ids: [Size], place: Place) {
 
 // Lets the whole clutch fly away. That still takes the season, so a second try isn't free.
 pub fn Valley.release(edit self) {
-  claim @nest is none and keeps(@notebook, old @notebook)
+  claim @nest is none and @carries_on_from(old self)
   claim if old @nest is none { identical(self, old self) } else { @is_a_season_after(old self) }
 
   // None of the clutch stays, so any newcomer is a visitor's.
@@ -263,12 +271,25 @@ pub fn Valley.release(edit self) {
   }
 
   nursery = @nest?.to else return
+  prove @brood([]).is_empty()
   @end_season([], nursery)
 }
 
 // The history is put aside while the ponds change, and is then given the whole season at once.
 fn Valley.end_season(edit self, kept: [Size], pond: Place) {
-  proved require @nest is not none
+  proved require @nest is not none and @brood(kept).size <= largest_brood
+  claim @is_a_season_after(old self) and @carries_on_from(old self)
+  claim every place: Place {
+    brood = if place == pond { (old @brood(kept))[..] } else { [] }
+    @ring.ducks(place)
+        == five_youngest((old @ring).ducks(place) + brood + left_in(place, @noted_since(old self)))
+      and left_in(place, @noted_since(old self)).size <= 2
+  }
+
+  // The history has the very brood that was kept, and the pond that it went to.
+  claim @history().endings.last() is some(ending)
+    and ending.pond == pond
+    and ending.brood(@notebook) == old @brood(kept)
 
   var past = @history()
   nest_at = @notebook.size - 1
@@ -276,12 +297,30 @@ fn Valley.end_season(edit self, kept: [Size], pond: Place) {
   @ring.admit(pond, @brood(kept))
   @nest = none
   @see_season_out()
-  past.endings.push(Ending { nest_at, visits: @notebook.size - 1 - nest_at, pond, kept })
+  ending = Ending { nest_at, visits: @notebook.size - 1 - nest_at, pond, kept }
+  prove ending.brood(@notebook) == old @brood(kept)
+  prove @notebook[nest_at + 1..nest_at + 1 + ending.visits] == @noted_since(old self)
+  prove every place: Place {
+    @ring.ducks(place) == five_youngest(
+      (old @ring).ducks(place)
+        + (if place == pond { (old @brood(kept))[..] } else { [] })
+        + left_in(place, @noted_since(old self))
+    )
+  }
+
+  prove ending.is_within(@notebook)
+  prove every place: Place {
+    @ring.ducks(place)
+      == five_youngest((old @ring).ducks(place) + ending.newcomers(@notebook, place))
+  }
+
+  past.endings.push(ending)
+  proof history.still_accounts_for(old @history(), old @notebook, old @ring, past, @notebook, @ring)
   @recorded = past
 }
 
 fn Valley.see_season_out(edit self) {
-  proved require @nest is none and @season <= @notebook.size
+  proved require @nest is none and @recorded is none and @season <= @notebook.size
   claim @is_a_season_after(old self)
 
   // Every planned visit is received and noted, in turn.
@@ -322,7 +361,7 @@ spec fn Valley.noted_since(self, earlier: Valley) -> [Encounter] {
 }
 
 fn Valley.receive_all(edit self, planned: [Visit], edit rng: Rng) {
-  proved require @nest is none
+  proved require @nest is none and @recorded is none
   proved require every visit in planned {
     are_neighbors(visit.from, visit.to)
       and not @ring.ducks(visit.from).is_empty()
@@ -355,7 +394,7 @@ fn Valley.receive_all(edit self, planned: [Visit], edit rng: Rng) {
 
 // A visitor that's accepted leaves one duckling behind, which is a plain blend of the two families.
 fn Valley.receive(edit self, visit: Visit, edit rng: Rng) {
-  proved require @nest is none
+  proved require @nest is none and @recorded is none
   proved require not @ring.ducks(visit.from).is_empty() and not @ring.ducks(visit.to).is_empty()
   spec couple = visit.couple(old @ring)
 
@@ -398,8 +437,41 @@ pub fn Valley.noted_in(self, season: Int) -> List<Encounter> {
 // With nothing recorded, history begins with the ponds as they are. They only change as a season
 // ends, so that's how the last one left them.
 pub fn Valley.history(self) -> History {
+  claim result.first_season + result.endings.size == @season - 1
+    and result.accounts_for(@notebook, @ring)
+
   @recorded else History { first_season: @season - 1, first_ponds: @ring, endings: [] }
 }
 
 // The ponds at the end of each season of the history, from its first.
-pub fn Valley.past_ponds(self) -> List<Ring> { @history().replay(@notebook) }
+pub fn Valley.past_ponds(self) -> List<Ring> {
+  // The season that has just ended is shown as the ponds stand.
+  claim result.size == @season - @history().first_season
+  claim every pond: Place { result[result.size - 1].ducks(pond) == @ring.ducks(pond) }
+
+  @history().replay(@notebook)
+}
+
+// Whether the history and the notebook have only been added to, and only for later seasons.
+spec fn Valley.carries_on_from(self, earlier: Valley) -> Bool {
+  keeps(@notebook, earlier.notebook)
+    and @history().begins_with(earlier.history())
+    and every entry in @noted_since(earlier) { entry.season >= earlier.season }
+}
+
+// Every turn carries on from the one before, so a season that has ended never looks different.
+pub proof fn the_past_stays(earlier: Valley, later: Valley, ended: Int) {
+  require later.carries_on_from(earlier) and 0 <= ended < earlier.past_ponds().size
+
+  spec season = earlier.history().first_season + ended
+  claim every pond: Place {
+    later.past_ponds()[ended].ducks(pond) == earlier.past_ponds()[ended].ducks(pond)
+  }
+
+  claim later.noted_in(season) == earlier.noted_in(season)
+  claim ended == 0
+    or later.history().endings[ended - 1].brood(later.notebook)
+      == earlier.history().endings[ended - 1].brood(earlier.notebook)
+
+  history.seasons_stay(earlier.history(), earlier.notebook, later.history(), later.notebook, ended)
+}
