@@ -101,7 +101,7 @@ pub fn closest_pair(these: [Duck], those: [Duck]) -> Pair? {
   if rival.differences() < best.differences() { rival } else { best }
 }
 
-spec fn is_closest(pair: Pair, these: [Duck], those: [Duck]) -> Bool {
+pub spec fn is_closest(pair: Pair, these: [Duck], those: [Duck]) -> Bool {
   every first in these {
     every second in those { pair.differences() <= first.differences(second) }
   }

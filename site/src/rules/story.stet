@@ -1,12 +1,22 @@
 // What a season changed, and how far apart it left the two ends of the chain.
 import ./duck { Duck, Temperament }
 import ./place { Place }
-import ./ring { Pair, Ring, closest_pair }
+import ./ring { Pair, Ring, closest_pair, hold_willing_pair, is_closest }
 
 // The closest two ducks of the outermost settled ponds.
 pub data Gap { west: Place, east: Place, pair: Pair }
 
 pub fn gap_of(ponds: Ring) -> Gap? {
+  claim (result is none) == (Place.all.count(pond => not ponds.ducks(pond).is_empty()) < 2)
+  claim if result is some(gap) {
+    ponds.ducks(gap.west).has(gap.pair.first)
+      and ponds.ducks(gap.east).has(gap.pair.second)
+      and is_closest(gap.pair, ponds.ducks(gap.west), ponds.ducks(gap.east))
+      and every pond: Place {
+        ponds.ducks(pond).is_empty() or Int(gap.west) <= Int(pond) <= Int(gap.east)
+      }
+  }
+
   settled = Place.all.filter(pond => not ponds.ducks(pond).is_empty())
   (west, east) = (try settled.first(), try settled.last())
   if west == east { return none }
@@ -26,6 +36,10 @@ pub fn link_change(
   pond: Place,
   temperament: Temperament,
 ) -> LinkChange? {
+  spec held = hold_willing_pair(before.ducks(pond), before.ducks(pond.next()), temperament)
+  spec holds = hold_willing_pair(after.ducks(pond), after.ducks(pond.next()), temperament)
+  claim (result == :made) == (holds and not held) and (result == :broken) == (held and not holds)
+
   match (before.link(pond, temperament), after.link(pond, temperament)) {
     (:unsettled | :parted(_), :linked(_)) => :made
     (:linked(_), :unsettled | :parted(_)) => :broken
