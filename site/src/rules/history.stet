@@ -155,7 +155,6 @@ pub proof fn seasons_stay(
   if ended > 0 {
     seasons_stay(past, notebook, later, longer, ended - 1)
     one_more_season(past, notebook, ended - 1)
-    one_more_season(later, longer, ended - 1)
   }
 }
 

@@ -62,6 +62,8 @@ fn best_rows(ponds: Ring, count: Int, temperament: Temperament) -> List<List<Sto
     }
 
     best = best_row_to(east, youngest_first, earlier, temperament)
+
+    // Any other row to this duck is one stop longer than a row that `earlier` can match.
     prove every other: List<Stop> {
       not is_row(other, count, ponds, temperament)
         or other[count - 1].east != east

@@ -299,7 +299,6 @@ fn Valley.end_season(edit self, kept: [Size], pond: Place) {
   @see_season_out()
   ending = Ending { nest_at, visits: @notebook.size - 1 - nest_at, pond, kept }
   prove ending.brood(@notebook) == old @brood(kept)
-  prove @notebook[nest_at + 1..nest_at + 1 + ending.visits] == @noted_since(old self)
   prove every place: Place {
     @ring.ducks(place) == five_youngest(
       (old @ring).ducks(place)
@@ -308,7 +307,6 @@ fn Valley.end_season(edit self, kept: [Size], pond: Place) {
     )
   }
 
-  prove ending.is_within(@notebook)
   prove every place: Place {
     @ring.ducks(place)
       == five_youngest((old @ring).ducks(place) + ending.newcomers(@notebook, place))
@@ -319,6 +317,7 @@ fn Valley.end_season(edit self, kept: [Size], pond: Place) {
   @recorded = past
 }
 
+// The visitors fly, the ring is judged, and the next season begins.
 fn Valley.see_season_out(edit self) {
   proved require @nest is none and @recorded is none and @season <= @notebook.size
   claim @is_a_season_after(old self)
