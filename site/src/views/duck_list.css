@@ -8,7 +8,7 @@
 .duck, .parent {
   display: flex;
   align-items: center;
-  gap: 0.5rem;
+  gap: 0.4rem;
   padding: 2px 0.6rem 2px 0.4rem;
   border: 1.5px solid var(--rule);
   border-radius: 10px;

@@ -10,8 +10,8 @@
   list-style: none;
 }
 
-li { position: relative; flex: 1 0 min(4.3rem, 14%); max-width: 14.3%; display: grid; align-content: start; margin: 0; text-align: center; }
-.double { flex: 2 0 min(8.6rem, 28%); max-width: 28.6%; }
+li { position: relative; flex: 1 0 12.4%; max-width: 14.3%; display: grid; align-content: start; margin: 0; text-align: center; }
+.double { flex: 2 0 24.8%; max-width: 28.6%; }
 
 .sitters { display: grid; grid-auto-flow: column; grid-auto-columns: minmax(0, 1fr); }
 .sitter { display: flex; flex-direction: column; align-items: center; gap: 3px; }
@@ -23,4 +23,4 @@ li { position: relative; flex: 1 0 min(4.3rem, 14%); max-width: 14.3%; display: 
 .bond { position: absolute; top: min(1.3rem, 2.5vw); left: 0; display: grid; translate: -50%; color: var(--gold); }
 .bond :global(svg) { width: min(0.8rem, 2.2vw); height: min(0.8rem, 2.2vw); fill: currentColor; }
 
-strong, small { font-size: min(0.72rem, 2.8vw); line-height: 1.2; }
+strong, small { font-size: min(0.72rem, 2.6vw); line-height: 1.2; }

@@ -20,6 +20,11 @@ pub view Guide(on.close) {
         "all seven ponds form one chain, but Sunset Bay and Sunrise Bay are strangers."
       </strong>
     </p>
+    <p>
+      <strong>"Look back"</strong>
+      " shows any earlier season. The button beside a duck opens its family, and any courtship can "
+      "tell you how its two ducks parted."
+    </p>
     <p class="muted">
       "A hint: favor one move on the west side, and another on the east. Ducks take on the color of "
       "their favorite move."

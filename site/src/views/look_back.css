@@ -32,4 +32,6 @@ p.muted { margin: 0; font-size: 0.85rem; }
 /* Where the panel scrolls by itself, the way through the seasons stays in view. */
 @media (width > 60rem) and (height > 42rem) {
   .when { position: sticky; top: -0.75rem; z-index: 1; margin-block: -0.75rem -0.4rem; padding-block: 0.75rem 0.4rem; background: var(--sheet); }
+  aside { scroll-padding-block: 19rem 0.75rem; }
+  .when :global(:is(button, input)) { scroll-margin-top: -19rem; }
 }

@@ -108,6 +108,23 @@ test "the seasons can be stepped through and played by keyboard, and stop at eit
   expect tab.texts(css("#season")) == ["Season 3"] and tab.is_focused(css("#look-back"))
 }
 
+test "the seasons follow the slider while it's dragged, and its arrow keys" {
+  tab = open_game(after_short_game())
+  tab.click("Look back")
+  slider = css("#past-season")
+  tab.press("left")
+  expect title(tab) == "End of season 5"
+
+  width = tab.bounding_box(slider).width
+  tab.point_at(slider, width * 5.0 / 6.0, 8.0)
+  tab.pointer_down()
+  tab.point_at(slider, width / 2.0, 8.0)
+  expect title(tab) == "End of season 3"
+  tab.point_at(slider, 1.0, 8.0)
+  tab.pointer_up()
+  expect title(tab) == "The start"
+}
+
 test "no move can be made in the past, and the chosen ducks are there on leaving" {
   tab = open_game(after_short_game(seasons: 2))
   for target in ["Willow Pool", "Gus", "Olive", "Look back"] { tab.click(target) }
