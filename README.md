@@ -8,7 +8,7 @@ Each season:
 2. Choose two or three of the five ducklings, and settle them there or in the next pond.
 3. Visitors fly between neighboring ponds, and blend the families again.
 
-The notebook replays any courtship, and the badge between two ponds plays their closest pair. "New valley" offers ducks that allow from one to four differences. The game is saved in the browser.
+The notebook replays any courtship, and the badge between two ponds plays their closest pair. "Look back" shows any earlier season, every duck has a family to open, and any courtship can tell how its two ducks parted. "New valley" offers ducks that allow from one to four differences. The game is saved in the browser.
 
 It's written in Stet, whose web pages are experimental, and has only been tried in Chromium.
 
@@ -102,6 +102,24 @@ Where the brief is silent, this page decides:
 - No method of a valley removes or alters an entry, or changes the temperament that it's replayed by.
 - The page only saves a game through `play` in game.stet, or from the "Start over" button. The compiler checks that for every handler.
 
+**History**
+
+- The latest season of the history has just the ponds that the valley has now, and it names the brood that was kept and where that went.
+- No turn changes an earlier season's ponds, its brood or its entries in the notebook. So a season is always given as it stood when it ended.
+- Nothing in the look back, a replay or a family's dialog can make a move. The compiler checks that. Luck comes from the saved game alone, so it can't change either. That "New valley" is off while looking back is only tested.
+- There's a gap exactly when two or more ponds are settled, and it's the closest pair of the outermost two.
+- A link is reported as made or broken exactly when its ponds hold a willing pair at one time and not the other. Who flew off is only tested.
+
+**Families**
+
+- A duck's hatching is an entry of the notebook that has it as a duckling. It's called a founder exactly when there's none.
+- The ancestor that's named is shared, and no shared one has a later id. None is named only if none is shared.
+- Every step of a line goes from a parent to its duckling, as the notebook has them, and the line ends with the right duck. Where it begins, and which parent it follows, are only tested.
+
+**The finale's row**
+
+- It has living ducks of each pond in turn, and the two on either side of each link are willing. If there's any such row it finds one, and no other has fewer ponds that show two ducks.
+
 ## Where the proofs stop
 
 - They end at the values that the rules give. That a click makes the right move, and that the page draws what it's given, are only tested. So is the one line of `play`, which hands a move to the saved valley.
@@ -110,20 +128,24 @@ Where the brief is silent, this page decides:
 
 ## What's checked at run time
 
-A saved game is checked as it's read: seven ponds of at most five ducks, routines of four to eight moves, a nest and a notebook that keep the pairing rule, an id of its own for each duck in the valley, and no more seasons than the notebook can account for. A save that's edited by hand can pass those and still tell of a game that never happened.
+A saved game is checked as it's read: seven ponds of at most five ducks, routines of four to eight moves, a nest and a notebook that keep the pairing rule, an id of its own for each duck in the valley, no more seasons than the notebook can account for, a nest that's the notebook's last entry, and a history that replays to today's ponds. A save that's edited by hand can pass those and still tell of a game that never happened.
 
 ## What's only tested
 
 - What the page shows. For all four temperaments, tests read back the ribbons, badges and goals in every season of a whole game, the finale's row of ducks, and the marks in a notebook's replays. The lists, and a whole game played by clicks, are tested with choosy ducks.
 - That choosing two ducks who refuse, in the list or on the map, puts them in the notebook. Also reloading, a second tab, a damaged save, a phone's width, and where the focus goes after a dialog.
+- What the look back, the chart, the families and the lines show, for each of the ticket's cases. Past maps are read back for all four temperaments. Also a second tab, the keyboard, a phone's width, and a save that the page wrote before it had a history.
+- The lines of "How they parted", against a slow model on random games.
+- That history adds at most a fifth to a save, at 100 and 1,000 seasons.
+- That a visitor lands on the water, and on no other duck.
 - How many differences each kind of duck allows.
 - Heredity, that visitors are picked with even odds, that the eldest is the one who stands in, that an id isn't used again once its duck has flown off, and that a reload doesn't change your luck.
 - The forecast, and whether the advice is good. A player who follows it, and favors the ducks that differ most, has completed the ring on every seed that was tried.
 
-The sounds are only tested to play without an error. How the scenery and the ducks look was checked by eye.
+The sounds are only tested to play without an error. How the scenery and the ducks look was checked by eye. Speed was measured by hand, with `stet profile`: at 1,000 seasons, the look back, a family and "How they parted" each opened in under 0.3 seconds.
 
 ## The code
 
-In site/src, rules/ has the game and its claims, with no vars or views. game.stet has the state, art/ draws on the canvases, and views/ has the markup.
+In site/src, rules/ has the game and its claims, with no vars or views. game.stet has the state, looking_back.stet says whether the past is showing, art/ draws on the canvases, and views/ has the markup.
 
-It uses Stet's look, icons, dialogs, toasts and tooltips. It leaves out extra/diff_view, which compares text: a replay has to mark exactly the edits that the pairing rule counted, in time with the dance. It leaves out extra/data_table, since a pond is at most five buttons and the notebook is a list of sentences, and extra/zoomable, since the whole map fits a phone.
+It uses Stet's look, icons, dialogs, toasts and tooltips. It leaves out extra/diff_view, which compares text: a replay has to mark exactly the edits that the pairing rule counted, in time with the dance. It leaves out extra/data_table, since a pond is at most five buttons and the notebook is a list of sentences, and extra/zoomable, since the whole map fits a phone. It leaves out extra/tree_view, since a family shows two parents at a time with their marks and a line never branches, and widgets/range_slider, since the seasons need one thumb. Stet has no part for charts, so the gap's is plain SVG.
