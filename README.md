@@ -8,7 +8,7 @@ Each season:
 2. Choose two or three of the five ducklings, and settle them there or in the next pond.
 3. Visitors fly between neighboring ponds, and blend the families again.
 
-The notebook replays any courtship, and the badge between two ponds plays their closest pair. "Look back" shows any earlier season, every duck has a family to open, and any courtship can tell how its two ducks parted. "New valley" offers ducks that allow from one to four differences. The game is saved in the browser.
+The notebook replays any courtship, and the badge between two ponds plays their closest pair. "Look back" shows any earlier season, every duck has a family to open, and any courtship can tell how its two ducks parted. "New valley" offers ducks that allow from one to four differences, and "Change" alters that number in the valley that you have. The game is saved in the browser.
 
 It's written in Stet, whose web pages are experimental, and has only been tried in Chromium.
 
@@ -23,7 +23,7 @@ The brief left these open, and the owner has settled them.
 
 - **Only neighbors are shown as linked,** since the challenge is a chain of neighbors.
 - **The chain needn't run through each pond.** A pond counts as linked on both sides even if the ducks that link it one way refuse those that link it the other.
-- **A valley with no willing pair is lost.** A season only passes with a clutch, so visitors can't rescue it.
+- **A valley with no willing pair is lost, unless allowing more differences gives it one.** A season only passes with a clutch, so visitors can't rescue it.
 - **A crash may lose the last moves.** A browser that's killed may forget a minute of play.
 
 ## The rules
@@ -49,16 +49,31 @@ Where the brief is silent, this page decides:
 - Up to three visitors fly each season. One that's welcome leaves a duckling, with no slips, in the pond that it visits.
 - Visits take turns, and only ducks that still live in their ponds court. If one has just flown off to make room for an earlier visitor's duckling, the eldest in its pond stands in. The map acts out a season's visits together, except that a duck with two to make flies home between them.
 - A refusal takes no time, and is noted once if it's repeated in a season, whichever duck is chosen first. A clutch takes the season even if you keep none of it. There's no undo, and a reload doesn't change your luck.
-- The ring is judged after the visitors, and you can play on once it's complete. If it isn't complete and no pond holds a willing pair, the page says so, and suggests a new valley. That also starts a new notebook.
+- The ring is judged after the visitors, and you can play on once it's complete. If it isn't complete and no pond holds a willing pair, the page says so. It suggests the least number of differences that would give some pond a pair, or a new valley if none would. A new valley also starts a new notebook.
 - A save that can't be read, or that fails the checks below, is set aside. The page says so, and starts from the first valley. At the next move, the old text is copied to the storage key "valley.unread".
 - A visitor lands clear of the residents, who make way for it.
 - The finale's row has living ducks, and the two on either side of each link are willing. As few ponds as possible show two ducks, and the rest show one.
 
+**Changing how particular the ducks are**
+
+These must always hold:
+
+- A change moves no duck, alters no routine, and passes no season.
+- A willing pair hatches the same clutch, whether or not the number was changed earlier in that season.
+
+And these say how it works:
+
+- "Change" offers the four temperaments, as often as you like. It's off while a clutch is waiting, and while looking back.
+- A change takes effect at once, is saved, and lets go of any chosen ducks. Backing out, or confirming the present temperament, changes nothing. The dialog closes if another tab plays on.
+- The notebook replays each courtship by the number that it went by. A refusal that's repeated in a season is still noted once, with the number of the first time.
+- The ring is only won at a season's end, and a win stays won. If a change meets all three goals before that, the advice says that the ring must last the season, and the two ends don't yet file past each other. If no pond then has a pair to end the season with, it says that too.
+
 **Looking back**
 
 - "Look back" shows the start, or the end of any finished season, after its visitors. It opens at the latest. No move can be made there, and leaving keeps any waiting clutch and chosen ducks.
-- It tells who nested, which ducklings settled where or that none were kept, each visit and refusal, who flew off, and which links were made or broken since the season before. The link between the two ends counts too.
-- The gap is the number of differences between the closest two ducks of the outermost settled ponds along the chain. With one pond settled there's none. Its chart marks the allowed number, the season shown, and the season that first completed the ring.
+- A season is shown by the number that it ended with, in the header too, and the start by the number that the valley began with. So a change only appears there once its season has ended.
+- It tells who nested, which ducklings settled where or that none were kept, each visit and refusal, who flew off, and which links were made or broken since the season before. The link between the two ends counts too. So does one that a change made or broke, and the change is told with it.
+- The gap is the number of differences between the closest two ducks of the outermost settled ponds along the chain. With one pond settled there's none. Its chart marks the number that each season allowed, the season shown, and the season that first completed the ring.
 - If another tab plays on, its seasons are added and the one that's shown stays. A new valley starts a new history.
 - A save from before there was a history begins its look back with the ponds as saved, and says that earlier seasons weren't recorded. Of the season that had just ended, it tells only what's in the notebook. Its families are whole.
 - History makes a save of 100 seasons or more a fifth larger at most. At 1,000 seasons, each view of it opens within a second.
