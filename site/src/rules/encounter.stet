@@ -6,12 +6,27 @@ import ./ring { Pair }
 
 // The first duck of the pair came from `from`, and courted the second at `to`. They're the same
 // pond unless it was a visitor. A pair that refused each other has no ducklings.
-pub data Encounter { season: Int, from: Place, to: Place, pair: Pair, ducklings: List<Duck> }
+pub data Encounter {
+  season: Int,
+  from: Place,
+  to: Place,
+  pair: Pair,
+  ducklings: List<Duck>,
+  // The temperament that it went by, unless that's the one that its valley began with.
+  changed_to: Temperament? = none,
+}
 pub Encounter is Json
 
 pub fn Encounter.is_refusal(self) -> Bool { @ducklings.is_empty() }
 
 pub fn Encounter.is_visit(self) -> Bool { @from != @to }
+
+// It makes no difference which duck asked, or how many differences were allowed.
+pub fn Encounter.repeats(self, earlier: Encounter) -> Bool {
+  (@season, @from, @to) == (earlier.season, earlier.from, earlier.to)
+    and (earlier.pair == @pair or earlier.pair == @pair.swapped())
+    and earlier.ducklings == @ducklings
+}
 
 // Whether it went as the pairing rule says that it must.
 pub fn Encounter.is_fair(self, temperament: Temperament) -> Bool {

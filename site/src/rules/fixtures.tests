@@ -71,7 +71,7 @@ fn strangeness(ponds: Ring, destination: Place, candidate: Duck) -> Int {
   distance_to(ponds, tip, candidate) else panic("the far tip has ducks")
 }
 
-// Takes any turn that the page could offer, wise or not.
+// Takes any turn of a season that the page could offer, wise or not.
 pub fn any_turn(game: Valley, edit rng: Rng) -> Turn {
   if game.nest is some(nest) {
     if rng.chance(0.2) { return :release(nest) }
@@ -83,6 +83,11 @@ pub fn any_turn(game: Valley, edit rng: Rng) -> Turn {
   place = rng.choice(settled) else panic("home is settled")
   [first, second] = rng.sample(game.ring.ducks(place), 2) else panic("it takes two to found a pond")
   :court(place, Pair { first, second })
+}
+
+// A change may come at any time, since a tab may not have heard of another's clutch.
+pub fn any_turn_or_change(game: Valley, edit rng: Rng) -> Turn {
+  if rng.chance(0.3) { :change(Temperament.all[rng.below(4)]) } else { any_turn(game, edit rng) }
 }
 
 // Each season's pair, their pond, the brood, and where it settles.
@@ -127,6 +132,9 @@ pub fn after_short_game(seasons: Int = 6) -> Valley {
 const older_save_bytes: [u8] = embed "older_save.json"
 
 pub fn older_save() -> Text { older_save_bytes.utf8() else panic("a save is text") }
+
+// What the page wrote after season 3 of the short game, before a temperament could be changed.
+pub const fixed_temperament_save: [u8] = embed "fixed_temperament_save.json"
 
 // Plays this many seasons at random.
 pub fn play_on(edit game: Valley, seasons: Int) {

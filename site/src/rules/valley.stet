@@ -26,12 +26,15 @@ pub type Valley {
   // How many seasons it took to complete the ring for the first time.
   pub readonly completed_in: Int?,
   hatched: Size,
+  // The temperament that the valley began with, while the ducks have another.
+  changed_from: Temperament? = none,
   // This is none until a season ends, in a new valley and in a save from before there was one.
   recorded: History? = none,
 }
-  // Ducks have had ducklings exactly when the pairing rule allowed it.
-  claim every entry in @notebook { entry.is_fair(@temperament) }
+  // Ducks have had ducklings exactly when the pairing rule allowed it at the time.
+  claim every entry in @notebook { entry.is_fair(@temperament_of(entry)) }
   claim if @nest is some(nest) { will_pair(nest.pair.first, nest.pair.second, @temperament) }
+  claim if @nest is some(nest) { @temperament_of(nest) == @temperament }
   // No two ducks in the valley share an id, and none has an id that's yet to be given out.
   claim @ring.has_distinct_ids() and @ring.has_ids_below(@hatched)
   claim if @nest is some(nest) {
@@ -50,7 +53,7 @@ pub type Valley {
   }
   // No move, even one that's added later, loses an entry or changes the rule that it's replayed by.
   claim every method {
-    keeps(@notebook, old @notebook) and @temperament == old @temperament
+    keeps(@notebook, old @notebook) and @first_temperament() == old @first_temperament()
   }
 
 pub Valley is Json
@@ -89,6 +92,19 @@ fn numbered(routines: [Routine], first_id: Size) -> List<Duck> {
 // Chance follows from the seed, so reloading the page can't change how anything turns out.
 fn Valley.luck(self) -> Rng { random.stream(@seed, @hatched + @season) }
 
+pub fn Valley.first_temperament(self) -> Temperament { @changed_from else @temperament }
+
+// How particular the ducks were when this courtship took place.
+pub fn Valley.temperament_of(self, entry: Encounter) -> Temperament {
+  entry.changed_to else @first_temperament()
+}
+
+// The notebook's entry for a courtship that takes place now.
+fn Valley.encounter(self, from: Place, to: Place, pair: Pair, ducklings: [Duck]) -> Encounter {
+  changed_to = if @changed_from is none { none } else { some(@temperament) }
+  Encounter { season: @season, from, to, pair, ducklings, changed_to }
+}
+
 // Whether the later notebook still has all of the earlier one.
 spec fn keeps(later: [Encounter], earlier: [Encounter]) -> Bool {
   later.size >= earlier.size and later[..earlier.size] == earlier
@@ -99,6 +115,7 @@ pub type Turn =
   | court(Place, Pair)
   | settle(nest: Encounter, ids: List<Size>, place: Place)
   | release(nest: Encounter)
+  | change(Temperament)
 
 // Whether the player saw this duck, and chose to send it to this pond.
 spec fn Turn.sends(self, duckling: Duck, pond: Place) -> Bool {
@@ -126,6 +143,9 @@ pub fn Valley.play(edit self, turn: Turn) {
     turn is :settle(nest, _, _) | :release(nest) and old @nest == nest
   }
 
+  // The ducks only become more or less particular when the player says so.
+  claim turn is :change(_) or @temperament == old @temperament
+
   // A turn that fits the valley is taken.
   claim match turn {
     :court(place, pair) => if old @can_court(place, pair) {
@@ -136,13 +156,23 @@ pub fn Valley.play(edit self, turn: Turn) {
         and every duckling in old @brood(ids) { @ring.ducks(place).has(duckling) }
     }
     :release(nest) => if old @nest == nest { @is_a_season_after(old self) }
+    :change(chosen) => if old @nest is none { @temperament == chosen }
   }
 
   match turn {
     :court(place, pair) => @court(place, pair)
     :settle(nest, ids, place) => if @nest == nest { @settle(ids, place) }
     :release(nest) => if @nest == nest { @release() }
+    :change(chosen) => @change_temperament(chosen)
   }
+}
+
+// A waiting clutch rules this out, so a season always ends with the temperament of its nest.
+pub fn Valley.change_temperament(edit self, chosen: Temperament) {
+  if @nest is not none or chosen == @temperament { return }
+  first = @first_temperament()
+  @temperament = chosen
+  @changed_from = if chosen == first { none } else { first }
 }
 
 pub fn Valley.can_court(self, place: Place, pair: Pair) -> Bool {
@@ -192,14 +222,14 @@ pub fn Valley.court(edit self, place: Place, pair: Pair) {
   claim @carries_on_from(old self)
 
   if not @can_court(place, pair) { return }
-  var entry = Encounter { season: @season, from: place, to: place, pair, ducklings: [] }
+  var entry = @encounter(place, place, pair, [])
   if will_pair(pair.first, pair.second, @temperament) {
     var rng = @luck()
     routines = heredity.clutch(pair.first.routine, pair.second.routine, edit rng)
     entry.ducklings = numbered(routines, @hatched)
     @hatched += routines.size
     @nest = entry
-  } else if @notebook.has(entry) or @notebook.has(Encounter { ..entry, pair: pair.swapped() }) {
+  } else if @notebook.any(earlier => entry.repeats(earlier)) {
     return
   }
 
@@ -422,7 +452,7 @@ fn Valley.receive(edit self, visit: Visit, edit rng: Rng) {
     @ring.admit(to, ducklings)
   }
 
-  @notebook.push(Encounter { season: @season, from, to, pair, ducklings })
+  @notebook.push(@encounter(from, to, pair, ducklings))
 }
 
 pub fn Valley.last_visits(self) -> List<Encounter> {

@@ -44,7 +44,12 @@ pub view Entries(entries: [Encounter]) {
         <button
           class="small"
           aria-label="Replay: {headline(entry)}"
-          on.click={replay.show(headline(entry), setting(entry), entry.pair)}
+          on.click={replay.show(
+            headline(entry),
+            setting(entry),
+            entry.pair,
+            game.current.temperament_of(entry),
+          )}
         >
           "Replay"
         </button>

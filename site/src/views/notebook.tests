@@ -1,7 +1,7 @@
 import test_tabs { BrowserTab, css, open_tab, wait }
 import ../art/point { at }
 import ../helpers { click_map, expect_refusal, open_game }
-import ../rules/fixtures { follow_advice, limits, valley_of }
+import ../rules/fixtures { follow_advice, limits, pair_named, valley_of }
 
 with test_tabs
 
@@ -149,4 +149,20 @@ test "every refusal of a game is listed and replayed with its marks, for each te
     expect_refusal(tab, entry.pair, allowed)
     tab.click("Close")
   }
+}
+
+test "a courtship is replayed by the number that it went by, whatever is allowed now" {
+  var saved = valley_of(["", "", "", "bbbb bsss"])
+  pair = pair_named(saved, "Pip Mabel")
+  saved.court(:home, pair)
+  saved.change_temperament(:easygoing)
+  saved.court(:home, pair)
+  saved.release()
+  saved.change_temperament(limits[each(0..4)].0)
+
+  tab = open_game(saved)
+  for target in ["Notebook", "Replay: Mabel refused Pip"] { tab.click(target) }
+  expect_refusal(tab, pair, 2)
+  for target in ["Close", "Replay: Pip and Mabel hatched a clutch"] { tab.click(target) }
+  expect tab.texts(css("dialog .verdict")) == ["They pair. 3 differences, with 3 allowed."]
 }

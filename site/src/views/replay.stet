@@ -20,14 +20,8 @@ var showing: Replay? = none
 
 pub live is_open = @showing is not none
 
-pub fn show(title: Str, caption: Str, pair: Pair) {
-  @showing = Replay {
-    title,
-    caption,
-    pair,
-    temperament: game.current.temperament,
-    notebook: game.current.notebook,
-  }
+pub fn show(title: Str, caption: Str, pair: Pair, temperament: Temperament) {
+  @showing = Replay { title, caption, pair, temperament, notebook: game.current.notebook }
 }
 
 pub view ReplayDialog() {

@@ -82,6 +82,7 @@ view LinkBadge(ponds: Ring, pond: Place, link: Link) {
         title,
         "No two ducks from these ponds are closer than this pair.",
         pair,
+        game.current.temperament,
       )}
     >
       <Icon name={if is_linked { icons.heart } else { icons.heart_crack }}/>"{strength}"
