@@ -37,7 +37,7 @@ view Page() {
         if looking_back.is_on { "Looking back" } else { "Season {game.current.season}" }
       </span>
       <span id="rule" class="muted">
-        "Ducks pair with up to {game.current.temperament.allowed.with_noun("difference", "differences")}."
+        "Ducks pair with up to {looking_back.temperament.allowed.with_noun("difference", "differences")}."
       </span>
       <div class="tools">
         <Tool
@@ -87,12 +87,13 @@ view Present() {
   <div class="valley">
     <ValleyMap
       ponds={game.current.ring}
+      temperament={game.current.temperament}
       highlighted={game.highlighted}
       on.choose={game.choose_pond(value)}
     >
       <DuckLayer/>
     </ValleyMap>
-    <Goals ponds={game.current.ring}/>
+    <Goals ponds={game.current.ring} temperament={game.current.temperament}/>
   </div>
   <aside>
     if game.is_save_unreadable {

@@ -15,6 +15,7 @@ pub data Encounter {
   // The temperament that it went by, unless that's the one that its valley began with.
   changed_to: Temperament? = none,
 }
+
 pub Encounter is Json
 
 pub fn Encounter.is_refusal(self) -> Bool { @ducklings.is_empty() }

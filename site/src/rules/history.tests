@@ -1,6 +1,8 @@
 import random
 import ./duck { Temperament }
-import ./fixtures { after_short_game, any_turn, names_of, older_save, play_short_game, valley_of }
+import ./fixtures {
+  after_short_game, any_turn, any_turn_or_change, names_of, older_save, play_short_game, valley_of,
+}
 import ./ring { Pair }
 import ./valley { Valley }
 
@@ -23,6 +25,23 @@ test "each season is replayed as it stood when it ended, however play goes on" (
     if game.season > seen.size { seen.push(game.ring) }
     if turn == 20 { game = json.decode<Valley>(json.encode(game)) }
     expect game.past_ponds() == seen
+  }
+}
+
+test "each season keeps the temperament that it ended with, whatever changes follow" (
+  seed: u32,
+  first: Temperament,
+  is_older: Bool,
+) {
+  var game = if is_older { json.decode<Valley>(older_save()) } else { Valley(seed, first) }
+  var rng = random.new(seed)
+  var seen: List<Temperament> = [game.temperament]
+  for turn in 0..30 {
+    season = game.season
+    game.play(any_turn_or_change(game, edit rng))
+    if game.season > season { seen.push(game.temperament) }
+    if turn == 15 { game = json.decode<Valley>(json.encode(game)) }
+    expect game.past_temperaments() == seen
   }
 }
 
@@ -57,8 +76,13 @@ test "a save whose history doesn't lead to its ponds can't be read" {
 test "history makes a save of 100 seasons or more a fifth larger at most" {
   set_time_limit(120s)
   ponds = each(["", "", "", "bbbb bbbb", "", "", ""], ["bbbb bbbb bbbb bbbb bbbb"; 7])
+  is_changing = each(false, true)
   var game = valley_of(ponds)
   for _ in 0..each(100, 1000) {
+    if is_changing {
+      game.change_temperament(if game.season % 2 == 0 { :easygoing } else { :smitten })
+    }
+
     residents = copy game.ring.ducks(:home)
     game.court(:home, Pair { first: residents[0], second: residents[1] })
     nest = copy game.nest else panic("the two eldest are close")

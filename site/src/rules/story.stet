@@ -29,18 +29,19 @@ pub fn flown_off(before: Ring, after: Ring, pond: Place) -> List<Duck> {
 
 pub type LinkChange = made | broken
 
-// What became of the link from a pond to the next one.
+// What became of the link from a pond to the next one. Each time has its own temperament.
 pub fn link_change(
   before: Ring,
   after: Ring,
   pond: Place,
-  temperament: Temperament,
+  was: Temperament,
+  now: Temperament,
 ) -> LinkChange? {
-  spec held = hold_willing_pair(before.ducks(pond), before.ducks(pond.next()), temperament)
-  spec holds = hold_willing_pair(after.ducks(pond), after.ducks(pond.next()), temperament)
+  spec held = hold_willing_pair(before.ducks(pond), before.ducks(pond.next()), was)
+  spec holds = hold_willing_pair(after.ducks(pond), after.ducks(pond.next()), now)
   claim (result == :made) == (holds and not held) and (result == :broken) == (held and not holds)
 
-  match (before.link(pond, temperament), after.link(pond, temperament)) {
+  match (before.link(pond, was), after.link(pond, now)) {
     (:unsettled | :parted(_), :linked(_)) => :made
     (:linked(_), :unsettled | :parted(_)) => :broken
     else => none

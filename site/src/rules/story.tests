@@ -16,13 +16,20 @@ test "in season 3 of the short game, Pip and Mabel fly off and one link is made"
   seasons = after_short_game().past_ponds()
   expect Place.all.map(pond => names_of(flown_off(seasons[2], seasons[3], pond)))
     == ["", "", "", "Pip Mabel", "", "", ""]
-  expect Place.all.map(pond => link_change(seasons[2], seasons[3], pond, :choosy))
+  expect Place.all.map(pond => link_change(seasons[2], seasons[3], pond, :choosy, :choosy))
     == [none, :made, none, none, none, none, none]
 }
 
 test "a link is made or broken only if it holds at one time and not the other" {
   before = ring_of(["bbbb", "bbbb", "ssss", "ssss", "", "", "bbbb"])
   after = ring_of(["bbbb", "ssss", "ssss", "ssss", "wwww", "", "wwww"])
-  expect Place.all.map(pond => link_change(before, after, pond, :choosy))
+  expect Place.all.map(pond => link_change(before, after, pond, :choosy, :choosy))
     == [:broken, :made, none, none, none, none, :broken]
+}
+
+test "a change of temperament alone can make or break a link" {
+  ponds = ring_of(["bbbb", "bbss"])
+  expect Temperament.all.map(now => link_change(ponds, ponds, :west_end, :choosy, now))
+    == [:broken, none, none, none]
+  expect link_change(ponds, ponds, :west_end, :fussy, :choosy) == :made
 }

@@ -481,6 +481,13 @@ pub fn Valley.past_ponds(self) -> List<Ring> {
   @history().replay(@notebook)
 }
 
+// The temperament that each season of the history ended with, from its first. No change can be
+// older than the history, so that begins with the valley's first temperament.
+pub fn Valley.past_temperaments(self) -> List<Temperament> {
+  [@first_temperament()]
+    + @history().endings.map(ending => @temperament_of(@notebook[ending.nest_at]))
+}
+
 // Whether the history and the notebook have only been added to, and only for later seasons.
 spec fn Valley.carries_on_from(self, earlier: Valley) -> Bool {
   keeps(@notebook, earlier.notebook)

@@ -7,7 +7,7 @@ import ../art/layout
 import ../art/point { Point, at }
 import ../art/shapes { Pen }
 import ../game
-import ../rules/duck { Duck }
+import ../rules/duck { Duck, Temperament }
 import ../rules/place { Place }
 import ../rules/ring { Ring }
 
@@ -119,8 +119,8 @@ fn draw_frame(pen: Pen, time: F64, seconds: F64) {
 
 // The ducks of an earlier season. They come and go as one season follows another, but after any
 // other jump in time they're simply there.
-pub view PastDuckLayer(ponds: Ring, season: Int, on.choose: Place) {
-  live is_complete = ponds.is_complete(game.current.temperament)
+pub view PastDuckLayer(ponds: Ring, temperament: Temperament, season: Int, on.choose: Place) {
+  live is_complete = ponds.is_complete(temperament)
   var swimmers = List<Sprite>()
   var drawn: Int? = none
 

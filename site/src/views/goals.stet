@@ -1,16 +1,16 @@
 // The three parts of the challenge, and how each one stands.
 import icons { Icon }
-import ../game
+import ../rules/duck { Temperament }
 import ../rules/place { Place }
 import ../rules/ring { Ring }
 
-pub view Goals(ponds: Ring) {
-  live links = ponds.links(game.current.temperament)
+pub view Goals(ponds: Ring, temperament: Temperament) {
+  live links = ponds.links(temperament)
   live settled = Place.all.count(pond => not ponds.ducks(pond).is_empty())
   live chain = @links[..Int(Place.east_end)].map(link => link is :linked(_))
   live linked = @chain.count(is_linked => is_linked)
   live ends = @links[Int(Place.east_end)]
-  live needed = game.current.temperament.allowed + 1
+  live needed = temperament.allowed + 1
   live ends_progress = match @ends.closest() {
     some(pair) => "{pair.differences()} apart, {@needed} needed"
     none => "Yet to meet"

@@ -15,18 +15,12 @@ import ./timeline { Timeline, moment }
 import ./valley_map { ValleyMap }
 
 pub view LookBack() {
-  live past = game.current.history()
+  live past = looking_back.past
   live seasons = game.current.past_ponds()
-  var chosen = game.current.season - 1
   var pond = game.pond
 
-  // Another tab may replace the save with one that doesn't have the chosen season.
-  live season = if @past.first_season <= @chosen <= @past.last_season() {
-    @chosen
-  } else {
-    @past.last_season()
-  }
-
+  live season = looking_back.season
+  live temperament = looking_back.temperament
   live position = @season - @past.first_season
   live ponds = @seasons[@position]
 
@@ -37,12 +31,22 @@ pub view LookBack() {
 
   <div class="valley">
     <div class="picture">
-      <ValleyMap ponds={@ponds} highlighted={@pond} on.choose={open_pond(value)}>
-        <PastDuckLayer ponds={@ponds} season={@season} on.choose={open_pond(value)}/>
+      <ValleyMap
+        ponds={@ponds}
+        temperament={@temperament}
+        highlighted={@pond}
+        on.choose={open_pond(value)}
+      >
+        <PastDuckLayer
+          ponds={@ponds}
+          temperament={@temperament}
+          season={@season}
+          on.choose={open_pond(value)}
+        />
       </ValleyMap>
       <p class="stamp" aria-hidden="true"><Icon name={icons.history}/>{moment(@season)}</p>
     </div>
-    <Goals ponds={@ponds}/>
+    <Goals ponds={@ponds} temperament={@temperament}/>
   </div>
   <aside aria-label="Looking back">
     <section class="step when">
@@ -55,7 +59,7 @@ pub view LookBack() {
         first={@past.first_season}
         last={@past.last_season()}
         season={@season}
-        on.go={@chosen = value}
+        on.go={looking_back.go_to(value)}
       />
       if @past.first_season > 0 {
         <p class="unrecorded muted">
@@ -69,6 +73,8 @@ pub view LookBack() {
           ending={@past.endings[@position - 1]}
           before={@seasons[@position - 1]}
           after={@ponds}
+          was={looking_back.temperaments[@position - 1]}
+          now={@temperament}
         />
       } else {
         <p class="muted">

@@ -3,7 +3,9 @@ import ../art/point { at }
 import ../helpers {
   click_map, click_through_season, expect_map, go_to_season, map_color, open_game, open_save,
 }
-import ../rules/fixtures { after_short_game, follow_advice, limits, older_save, play_on }
+import ../rules/fixtures {
+  after_short_game, follow_advice, limits, older_save, pair_named, play_on, valley_of,
+}
 import ../rules/valley { Valley }
 
 with test_tabs
@@ -54,6 +56,35 @@ test "each past season has the map and the lists that it had then, for each temp
     tab.click(pond.title)
     expect tab.texts(css(".duck .name")) == ponds.ducks(pond).map(resident => resident.name())
   }
+}
+
+test "each past season is shown by the number that it ended with" {
+  set_time_limit(120s)
+  var saved = valley_of(["ssss", "bsss", "bbbs bbss bsss", "bbbb bbbb", "ssss ssss", "", "bbss"])
+  var seen: List<(Ring, Int)> = [(saved.ring, 2)]
+  for (temperament, allowed) in limits {
+    saved.change_temperament(temperament)
+    saved.court(:alder_tarn, pair_named(saved, "Gus Hazel"))
+    saved.release()
+    seen.push((saved.ring, allowed))
+  }
+
+  saved.change_temperament(:fussy)
+  tab = open_game(saved)
+  tab.click("Look back")
+  for season, (ponds, allowed) in seen {
+    go_to_season(tab, season)
+    expect_map(tab, ponds, allowed)
+    expect tab.has_text(css("#rule"), "up to {allowed} difference")
+    tab.click(css(".trail[aria-label^='Home Pond and Alder Tarn']"))
+    expect tab.has_text(css("dialog .verdict"), "with {allowed} allowed.")
+    tab.click("Close")
+  }
+
+  tab.click("Back to the game")
+  wait(400ms)
+  expect_map(tab, saved.ring, 1)
+  expect tab.texts(css("#rule")) == ["Ducks pair with up to 1 difference."]
 }
 
 test "the map draws the ducks of the season that's shown, and a click opens their pond" {

@@ -1,7 +1,7 @@
 // Tells what happened in one season of the past.
 import icons { Icon }
 import ../game
-import ../rules/duck { listed }
+import ../rules/duck { Temperament, listed }
 import ../rules/history { Ending }
 import ../rules/place { Place }
 import ../rules/ring { Ring }
@@ -20,10 +20,16 @@ pub view SeasonEvents(season: Int, children: view()) {
   </section>
 }
 
-pub view Outcome(ending: Ending, before: Ring, after: Ring) {
+pub view Outcome(ending: Ending, before: Ring, after: Ring, was: Temperament, now: Temperament) {
   live brood = ending.brood(game.current.notebook)
 
   <ul class="outcome">
+    if now != was {
+      <li>
+        <Icon name={icons.sliders_horizontal}/>
+        "The differences allowed went from {was.allowed} to {now.allowed}."
+      </li>
+    }
     <li>
       <Icon name={icons.egg}/>
       if @brood.is_empty() {
@@ -38,7 +44,7 @@ pub view Outcome(ending: Ending, before: Ring, after: Ring) {
       <li><Icon name={icons.bird}/>"{listed(leavers)} flew off from {pond.title} to make room."</li>
     }
     for pond in Place.all {
-      change = link_change(before, after, pond, game.current.temperament) else continue
+      change = link_change(before, after, pond, was, now) else continue
       <li class={change.name}>
         <Icon name={if change == :made { icons.link } else { icons.unlink }}/>
         "The link between {pond.title} and {pond.next().title} was {change.name}."

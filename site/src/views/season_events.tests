@@ -66,3 +66,23 @@ test "an older save's first season tells what's in the notebook, and guesses not
   expect outcome(tab) == []
   expect tab.is_visible("Only the notebook remembers this season, so what it changed isn’t known.")
 }
+
+test "a change is told in its own season, with the link that it broke" {
+  var saved = valley_of(["", "", "bbss", "bbbb bbbb"])
+  saved.change_temperament(:fussy)
+  for _ in 0..2 {
+    saved.court(:home, pair_named(saved, "Mabel Otto"))
+    saved.release()
+  }
+
+  saved.change_temperament(:smitten)
+  tab = open_game(saved)
+  tab.click("Look back")
+  expect outcome(tab) == ["None of the clutch were kept."]
+  go_to_season(tab, 1)
+  expect outcome(tab) == [
+    "The differences allowed went from 2 to 1.",
+    "None of the clutch were kept.",
+    "The link between Willow Pool and Home Pond was broken.",
+  ]
+}

@@ -6,14 +6,20 @@ import ../art/point { Point }
 import ../art/scenery
 import ../art/shapes
 import ../art/trails
-import ../game
+import ../rules/duck { Temperament }
 import ../rules/place { Place }
 import ../rules/ring { Link, Ring }
 import ./replay
 
 // Its child is the canvas that the ducks are drawn on.
-pub view ValleyMap(ponds: Ring, highlighted: Place, on.choose: Place, children: view()) {
-  live links = ponds.links(game.current.temperament)
+pub view ValleyMap(
+  ponds: Ring,
+  temperament: Temperament,
+  highlighted: Place,
+  on.choose: Place,
+  children: view(),
+) {
+  live links = ponds.links(temperament)
   live ribbons = @links.map(link => (link is :linked(_), link is :parted(_)))
 
   // The land takes a while to paint, so it's only done again when it would look different.
@@ -41,7 +47,7 @@ pub view ValleyMap(ponds: Ring, highlighted: Place, on.choose: Place, children: 
       <Signpost pond={pond} is_lit={pond == highlighted} on.press={on.choose(pond)}/>
     }
     for pond in Place.all {
-      <LinkBadge ponds={ponds} pond={pond} link={@links[Int(pond)]}/>
+      <LinkBadge ponds={ponds} temperament={temperament} pond={pond} link={@links[Int(pond)]}/>
     }
   </div>
 }
@@ -64,10 +70,10 @@ view Signpost(pond: Place, is_lit: Bool, on.press) {
 }
 
 // Counts the willing pairs that two ponds hold, and plays the courtship of their closest pair.
-view LinkBadge(ponds: Ring, pond: Place, link: Link) {
+view LinkBadge(ponds: Ring, temperament: Temperament, pond: Place, link: Link) {
   pair = link.closest() else return
   is_linked = link is :linked(_)
-  strength = ponds.link_strength(pond, game.current.temperament)
+  strength = ponds.link_strength(pond, temperament)
   title =
     "{pond.title} and {pond.next().title} are {if is_linked { "linked" } else { "strangers" }}"
 
@@ -82,7 +88,7 @@ view LinkBadge(ponds: Ring, pond: Place, link: Link) {
         title,
         "No two ducks from these ponds are closer than this pair.",
         pair,
-        game.current.temperament,
+        temperament,
       )}
     >
       <Icon name={if is_linked { icons.heart } else { icons.heart_crack }}/>"{strength}"
