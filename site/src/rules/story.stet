@@ -23,6 +23,20 @@ pub fn gap_of(ponds: Ring) -> Gap? {
   Gap { west, east, pair: try closest_pair(ponds.ducks(west), ponds.ducks(east)) }
 }
 
+// The positions `from..until` of some seasons in a row that ended with the same temperament.
+pub data Stretch { from: Int, until: Int, temperament: Temperament }
+
+pub fn stretches_of(temperaments: [Temperament]) -> List<Stretch> {
+  var stretches = List<Stretch>(), from = 0
+  for at, temperament in temperaments {
+    if temperaments.get(at + 1) == temperament { continue }
+    stretches.push(Stretch { from, until: at + 1, temperament })
+    from = at + 1
+  }
+
+  stretches
+}
+
 pub fn flown_off(before: Ring, after: Ring, pond: Place) -> List<Duck> {
   before.ducks(pond).filter(resident => not after.ducks(pond).has(resident))
 }

@@ -33,3 +33,15 @@ test "a change of temperament alone can make or break a link" {
     == [:broken, none, none, none]
   expect link_change(ponds, ponds, :west_end, :fussy, :choosy) == :made
 }
+
+test "the stretches cover every season in turn, each with its own temperament" (
+  temperaments: List<Temperament>,
+) {
+  var spelled = List<Temperament>()
+  for stretch in stretches_of(temperaments) {
+    expect stretch.from == spelled.size and spelled.last() != stretch.temperament
+    spelled.grow_by(stretch.until - stretch.from, stretch.temperament)
+  }
+
+  expect spelled == temperaments
+}

@@ -1,7 +1,8 @@
 // Charts how far apart the two ends of the chain were at the end of each season.
 import ../game
+import ../rules/duck { Temperament }
 import ../rules/ring { Ring }
-import ../rules/story { Gap, gap_of }
+import ../rules/story { Gap, gap_of, stretches_of }
 
 // The edges of the plot. timeline.css lines the slider up with the first two.
 const left = 22.0
@@ -12,12 +13,14 @@ const bottom = 84.0
 // With more seasons than this, their dots would run together.
 const most_dots = 40
 
-// `seasons` has the ponds from season `first` on.
-pub view GapChart(seasons: [Ring], first: Int, season: Int) {
+// `seasons` has the ponds from season `first` on, and `temperaments` has one for each of them.
+pub view GapChart(seasons: [Ring], temperaments: [Temperament], first: Int, season: Int) {
   live gaps = seasons.map(gap_of)
   live sizes = @gaps.map(gap => gap?.pair.differences())
-  live allowed = game.current.temperament.allowed
-  live highest = max(@allowed + 1, @sizes.filter_map(size => size).max() else 0)
+  live allowed = temperaments[season - first].allowed
+  live most_allowed =
+    temperaments.map(one => one.allowed).max() else panic("there's a first season")
+  live highest = max(@most_allowed + 1, @sizes.filter_map(size => size).max() else 0)
   live last = first + seasons.size - 1
   live points = List
     .filled_by(seasons.size, at => (first + at, @sizes[at]))
@@ -28,19 +31,27 @@ pub view GapChart(seasons: [Ring], first: Int, season: Int) {
     left + (right - left) * F64(when - first) / F64(max(@last - first, 1))
   }
 
+  // The allowed number steps halfway between two seasons, so each dot lies over its own.
+  fn edge_before(when: Int) -> F64 {
+    if when == first { return left }
+    if when > @last { return right }
+    (x_of(when - 1) + x_of(when)) / 2.0
+  }
+
   fn y_of(size: Int) -> F64 { bottom - (bottom - top) * F64(size) / F64(@highest) }
 
   <figure>
     <figcaption>{caption(@gaps[season - first])}</figcaption>
     <svg viewBox="0 0 400 100" role="img" aria-label="The gap in each season">
-      <rect
-        class="willing"
-        x={left}
-        y={y_of(@allowed)}
-        width={right - left}
-        height={bottom - y_of(@allowed)}
-      />
-      <line class="allowed" x1={left} x2={right} y1={y_of(@allowed)} y2={y_of(@allowed)}/>
+      for stretch in stretches_of(temperaments) key stretch.from {
+        (from, to, y) = (
+          edge_before(first + stretch.from),
+          edge_before(first + stretch.until),
+          y_of(stretch.temperament.allowed),
+        )
+        <rect class="willing" x={from} y={y} width={to - from} height={bottom - y}/>
+        <line class="allowed" x1={from} x2={to} y1={y} y2={y}/>
+      }
       for size in [0, @allowed, @highest] {
         <text class="size" x={left - 9.0} y={y_of(size) + 3.5}>"{size}"</text>
       }

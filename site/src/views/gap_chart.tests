@@ -4,6 +4,7 @@ import ../helpers { go_to_season, open_game }
 import ../rules/fixtures {
   after_short_game, older_save, pair_named, play_on, play_short_game, valley_of,
 }
+import ../rules/ring { Pair }
 import ../rules/valley { Valley }
 
 with test_tabs
@@ -22,7 +23,7 @@ fn season_at(tab: BrowserTab, x: F64) -> Int {
 }
 
 fn gap_at(tab: BrowserTab, y: F64) -> Int {
-  rounded(2.0 * (bottom - y) / (bottom - number_in(tab, ".allowed", "y1")))
+  rounded(2.0 * (bottom - y) / (bottom - number_in(tab, ".allowed:first-of-type", "y1")))
 }
 
 // Each point of the line, as "season:gap".
@@ -81,4 +82,27 @@ test "a ring that was completed before the history began is named, but not marke
   tab = look_back_at(json.decode<Valley>(save.cut_text(`,"recorded":`).0 + "}"))
   expect tab.texts(css(".key span")) == ["2 allowed", "Ring first completed in season 6"]
   expect tab.count(css(".completed")) == 0
+}
+
+test "the chart marks the number that each season allowed" {
+  var saved = valley_of(["", "", "bbbb", "bbbb bbbb"])
+  for chosen in [Temperament.choosy, :smitten, :smitten, :fussy] {
+    saved.change_temperament(chosen)
+    [first, second, ..] = copy saved.ring.ducks(:home) else panic("home has a pair")
+    saved.court(:home, Pair { first, second })
+    saved.release()
+  }
+
+  saved.change_temperament(:easygoing)
+  tab = look_back_at(saved)
+  expect tab.count(css("figure .allowed")) == 3
+  for season, allowed in [2, 2, 4, 4, 1] {
+    go_to_season(tab, season)
+    x = number_in(tab, ".shown", "x1")
+    lines = [1, 2, 3].map(nth => ".allowed:nth-of-type({nth})")
+    crossed = lines.filter(line => number_in(tab, line, "x1") <= x <= number_in(tab, line, "x2"))
+    expect crossed.map(line => gap_at(tab, number_in(tab, line, "y1"))) == [allowed]
+    expect tab.texts(css(".key span")) == ["{allowed} allowed"]
+    expect tab.texts(css("figure .size")) == ["0", "{allowed}", "5"]
+  }
 }

@@ -54,7 +54,12 @@ pub view LookBack() {
         <h2 id="past-title">{moment(@season)}</h2>
         <button class="primary small" on.click={looking_back.leave()}>"Back to the game"</button>
       </header>
-      <GapChart seasons={@seasons} first={@past.first_season} season={@season}/>
+      <GapChart
+        seasons={@seasons}
+        temperaments={looking_back.temperaments}
+        first={@past.first_season}
+        season={@season}
+      />
       <Timeline
         first={@past.first_season}
         last={@past.last_season()}
