@@ -16,7 +16,9 @@ live saved = storage.slot("valley", Valley(first_seed, :choosy), on.outside_chan
 
 pub live current = @saved.value
 pub live is_save_unreadable = @saved.is_unreadable
-pub live next_move = advise(@current.ring, @current.temperament, @current.season)
+
+pub live next_move =
+  advise(@current.ring, @current.temperament, @current.season, @current.has_won())
 
 // The pond that's open, and up to two of its ducks.
 pub var pond = Place.home

@@ -8,7 +8,9 @@ pub type Advice =
   | mend(from: Place, to: Place)
   | part_ends(Place)
   | restock(from: Place, to: Place, barren: Place)
+  | last_the_season(nursery: Place)
   | complete
+  | allow_more(Temperament)
   | stuck
 
 // The six steps of the chain, from home outward, with the two sides taking turns.
@@ -21,13 +23,20 @@ const steps: List<(Place, Place)> = [
   (:lily_mere, :east_end),
 ]
 
-pub fn advise(ponds: Ring, temperament: Temperament, season: Int) -> Advice {
-  claim (result == :complete) == ponds.is_complete(temperament)
+pub fn advise(ponds: Ring, temperament: Temperament, season: Int, has_won: Bool) -> Advice {
+  spec is_done = has_won and ponds.is_complete(temperament)
+  claim (result == :complete) == is_done
+  claim (result is :last_the_season(_))
+    == (not has_won and ponds.is_complete(temperament) and has_a_pair(ponds, temperament))
 
-  // The player is told to give up exactly when there's a ring to finish and no pair to nest.
+  // The player is told to give up exactly when there's a ring to finish, and no temperament gives
+  // a pair to nest. If only a change would, they're told the least that does.
   claim (result == :stuck)
-    == (not ponds.is_complete(temperament)
-      and every pond: Place { not can_breed(ponds.ducks(pond), temperament) })
+    == (not is_done and every other: Temperament { not has_a_pair(ponds, other) })
+  claim (result is :stuck | :allow_more(_)) == (not is_done and not has_a_pair(ponds, temperament))
+  claim if result is :allow_more(least) {
+    every other: Temperament { has_a_pair(ponds, other) == (other.allowed >= least.allowed) }
+  }
 
   // Any other advice can be followed.
   claim if result.route() is some((from, to)) {
@@ -35,14 +44,32 @@ pub fn advise(ponds: Ring, temperament: Temperament, season: Int) -> Advice {
   }
 
   need = greatest_need(ponds, temperament, season)
-  (nursery, _) = need.route() else return need
-  breeding = Place.all.filter(pond => can_breed(ponds.ducks(pond), temperament))
+  if need == :complete and has_won { return need }
+  breeding = nurseries(ponds, temperament)
+  westmost = breeding.first() else return rescue(ponds)
+  (nursery, _) = need.route() else return :last_the_season(westmost)
   if breeding.has(nursery) { return need }
 
   // A pond with no willing pair can't send a brood until another pond has restocked it.
-  source = breeding.min_by(pond => (Int(pond) - Int(nursery)).abs()) else return :stuck
+  source =
+    breeding.min_by(pond => (Int(pond) - Int(nursery)).abs()) else panic("some pond has a pair")
   step = if Int(source) < Int(nursery) { 1 } else { -1 }
   :restock(source, Place.all[Int(source) + step], nursery)
+}
+
+spec fn has_a_pair(ponds: Ring, temperament: Temperament) -> Bool {
+  any pond: Place { can_breed(ponds.ducks(pond), temperament) }
+}
+
+fn nurseries(ponds: Ring, temperament: Temperament) -> List<Place> {
+  Place.all.filter(pond => can_breed(ponds.ducks(pond), temperament))
+}
+
+// What's left to try when no pond holds a willing pair.
+fn rescue(ponds: Ring) -> Advice {
+  least =
+    Temperament.all.first_where(other => not nurseries(ponds, other).is_empty()) else return :stuck
+  :allow_more(least)
 }
 
 fn greatest_need(ponds: Ring, temperament: Temperament, season: Int) -> Advice {
@@ -63,8 +90,8 @@ fn greatest_need(ponds: Ring, temperament: Temperament, season: Int) -> Advice {
 pub fn Advice.route(self) -> (Place, Place)? {
   match self {
     :settle(from, to) | :mend(from, to) | :restock(from, to, _) => (from, to)
-    :part_ends(end) => (end, end)
-    :complete | :stuck => none
+    :part_ends(pond) | :last_the_season(pond) => (pond, pond)
+    :complete | :allow_more(_) | :stuck => none
   }
 }
 

@@ -46,7 +46,7 @@ pub const limits: List<(Temperament, Int)> = [
 // Plays a season as advised, choosing the ducks that differ most from the mountain's other side.
 pub fn follow_advice(edit game: Valley) {
   ponds = copy game.ring
-  (from, to) = advise(ponds, game.temperament, game.season).route() else return
+  (from, to) = advise(ponds, game.temperament, game.season, game.has_won()).route() else return
   parents = ponds.ducks(from).sorted_by(parent => -strangeness(ponds, to, parent))
   pairs = parents.flat_map(first => parents.map(second => Pair { first, second }))
   for pair in pairs { game.court(from, pair) }

@@ -92,6 +92,8 @@ fn numbered(routines: [Routine], first_id: Size) -> List<Duck> {
 // Chance follows from the seed, so reloading the page can't change how anything turns out.
 fn Valley.luck(self) -> Rng { random.stream(@seed, @hatched + @season) }
 
+pub fn Valley.has_won(self) -> Bool { @completed_in is not none }
+
 pub fn Valley.first_temperament(self) -> Temperament { @changed_from else @temperament }
 
 // How particular the ducks were when this courtship took place.

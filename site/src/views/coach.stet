@@ -5,6 +5,8 @@ import ../rules/advice { Advice }
 
 pub view Coach() {
   live nursery = game.next_move.route()?.0
+  live is_yet_to_last =
+    not game.current.has_won() and game.current.ring.is_complete(game.current.temperament)
 
   <div class="coach">
     if game.current.nest is not none {
@@ -13,7 +15,12 @@ pub view Coach() {
         "the mountain’s other side, as long as their neighbors will still have them."
       </p>
     } else {
-      <p role="status">{wording(game.next_move, game.current.season)}</p>
+      <p role="status">
+        if @is_yet_to_last {
+          "All three goals are met, but the ring must last the season. "
+        }
+        {wording(game.next_move, game.current.season)}
+      </p>
       if game.next_move == :complete {
         <button class="small" on.click={overlay.show(:finale)}>"See your ring"</button>
       }
@@ -34,9 +41,9 @@ pub view Coach() {
 
 fn wording(next_move: Advice, season: Int) -> Text {
   match next_move {
-    :settle(from, _) if season == 1 =>
+    :settle(from, to) if season == 1 =>
       "Spread ducks around both sides of the mountain, until the two ends meet as strangers. "
-        + "Start by choosing two ducks in {from.title}."
+        + "Start by choosing two ducks in {from.title}. Their brood can settle {to.title}."
     :settle(from, to) =>
       "{to.title} is empty. Pair two ducks in {from.title}, and send their brood."
     :mend(from, to) =>
@@ -44,7 +51,9 @@ fn wording(next_move: Advice, season: Int) -> Text {
     :part_ends(end) => "The two ends still know each other. Pair the oddest ducks in {end.title}, and keep their brood there."
     :restock(from, to, barren) =>
       "No two ducks in {barren.title} will pair. Send a brood from {from.title} to {to.title}."
+    :last_the_season(pond) => "Pair two ducks in {pond.title}, and see what the visitors do."
     :complete => "The ring is complete. Every neighbor is willing, and the two ends are strangers."
+    :allow_more(least) => "No pond holds a willing pair. Use “Change” to allow more differences: {least.allowed} would do."
     :stuck => "No pond holds a willing pair, so no more ducklings can hatch. Try a new valley."
   }
 }

@@ -14,5 +14,19 @@ test "the coach leads to a break, and the brood is aimed across it" with test_ta
 test "the coach says when no pond holds a willing pair" with test_tabs {
   tab = open_game(valley_of(["", "", "bbbb wwww", "bbbb ssss"]))
   expect tab.texts(css(".coach"))
+    == ["No pond holds a willing pair. Use “Change” to allow more differences: 4 would do."]
+}
+
+test "the coach suggests a new valley if no number would give a pair" with test_tabs {
+  tab = open_game(valley_of(["", "", "", "bbbb ssssssss"]))
+  expect tab.texts(css(".coach"))
     == ["No pond holds a willing pair, so no more ducklings can hatch. Try a new valley."]
+}
+
+test "the coach says so if a ring must last a season that no pair can end" with test_tabs {
+  tab = open_game(valley_of(["bbss", "bbbb", "bbbb", "bbbb bsss", "bbbb", "bbbb", "wwbb"]))
+  expect tab.texts(css(".coach")) == [
+    "All three goals are met, but the ring must last the season. "
+      + "No pond holds a willing pair. Use “Change” to allow more differences: 3 would do.",
+  ]
 }

@@ -11,7 +11,8 @@ import ../rules/valley { Valley }
 
 // Plays a season on the model, and then makes the same choices on the page.
 fn play_season(tab: BrowserTab, edit model: Valley) {
-  (from, to) = advise(model.ring, model.temperament, model.season).route() else panic("it's over")
+  (from, to) = advise(model.ring, model.temperament, model.season, model.has_won()).route()
+    else panic("it's over")
   follow_advice(edit model)
   nest = model.notebook.last_where(entry => not entry.is_visit()) else panic("nobody nested")
 
