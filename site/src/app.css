@@ -17,6 +17,7 @@ header {
 }
 
 h1 { margin: 0; font-size: 1.7rem; }
+.pairing { display: flex; align-items: center; gap: 0.5rem; }
 .tools { display: flex; flex-wrap: wrap; margin-inline-start: auto; }
 
 main > :global(.valley) { display: grid; gap: 0.6rem; align-content: start; }

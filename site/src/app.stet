@@ -7,6 +7,7 @@ import ./game
 import ./looking_back
 import ./overlay
 import ./sound
+import ./views/change_temperament { ChangeTemperament }
 import ./views/coach { Coach }
 import ./views/duck_layer { DuckLayer }
 import ./views/family { FamilyDialog }
@@ -25,9 +26,10 @@ import ./views/valley_map { ValleyMap }
 claim never uses Storage except [Storage.get, game.play, game.start_over]
 claim never uses game.start_over except [new_valley.StartOver]
 
-// Only the map and the panels of the present make a move, so looking back and the families
-// never do.
-claim never uses game.play except [Present]
+// Only the map and the panels of the present make a move, apart from the one dialog that changes
+// the temperament. So looking back and the families never do.
+claim never uses game.play except [Present, game.change_temperament]
+claim never uses game.change_temperament except [ChangeTemperament]
 
 view Page() {
   <main on.keydown.escape={if looking_back.is_on { looking_back.leave() }}>
@@ -36,9 +38,19 @@ view Page() {
       <span id="season" class="badge">
         if looking_back.is_on { "Looking back" } else { "Season {game.current.season}" }
       </span>
-      <span id="rule" class="muted">
-        "Ducks pair with up to {looking_back.temperament.allowed.with_noun("difference", "differences")}."
-      </span>
+      <div class="pairing">
+        <span id="rule" class="muted">
+          "Ducks pair with up to {looking_back.temperament.allowed.with_noun("difference", "differences")}."
+        </span>
+        <button
+          class="small"
+          aria-describedby="rule"
+          disabled={looking_back.is_on or game.current.nest is not none}
+          on.click={overlay.show(:change_temperament)}
+        >
+          "Change"
+        </button>
+      </div>
       <div class="tools">
         <Tool
           label="How to play"
@@ -73,6 +85,7 @@ view Page() {
     some(:guide) => <Guide on.close={overlay.close()}/>
     some(:notebook) => <Notebook on.close={overlay.close()}/>
     some(:new_valley) => <NewValley on.close={overlay.close()}/>
+    some(:change_temperament) => <ChangeTemperament on.close={overlay.close()}/>
     some(:finale) => <Finale on.close={overlay.close()}/>
     none => {}
   }

@@ -124,6 +124,18 @@ pub action release() {
   start_next_season()
 }
 
+pub fn change_temperament(chosen: Temperament) {
+  if chosen == @current.temperament { return }
+  play(:change(chosen))
+  forget_choices()
+  focus_on_any_clutch()
+}
+
+// A clutch from another tab turns "Change" off, so its dialog can't give the focus back to it.
+fn focus_on_any_clutch() {
+  if @current.nest is not none { overlay.focus_on_close("step-title") }
+}
+
 pub fn start_over(temperament: Temperament) {
   @saved.set(Valley(u32(Random.below(u32.max_value())), temperament))
   @pond = :home
@@ -148,7 +160,8 @@ fn start_next_step() {
 // Another tab has played on, so what was chosen or celebrated here may no longer be there.
 fn catch_up() {
   forget_choices()
-  if overlay.showing == :finale { overlay.close() }
+  if overlay.showing == :change_temperament { focus_on_any_clutch() }
+  if overlay.showing is some(:finale | :change_temperament) { overlay.close() }
 }
 
 fn forget_choices() {

@@ -1,5 +1,5 @@
 // Which dialog is open over the valley, if any.
-pub type Overlay = notebook | guide | new_valley | finale
+pub type Overlay = notebook | guide | new_valley | change_temperament | finale
 
 pub var showing: Overlay? = none
 

@@ -21,6 +21,11 @@ pub view Guide(on.close) {
       </strong>
     </p>
     <p>
+      <strong>"Change"</strong>
+      ", at the top of the page, makes your ducks more or less particular, unless a clutch is "
+      "waiting. It takes no season, but a ring is only won at a season’s end."
+    </p>
+    <p>
       <strong>"Look back"</strong>
       " shows any earlier season. The button beside a duck opens its family, and any courtship can "
       "tell you how its two ducks parted."

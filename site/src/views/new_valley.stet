@@ -2,13 +2,7 @@
 import widgets/dialog
 import ../game
 import ../rules/duck { Temperament }
-
-table description(temperament: Temperament) -> Str {
-  :fussy     => "The ends part by themselves, but links snap easily."
-  :choosy    => "A good first ring."
-  :easygoing => "Most visitors are welcome, and undo your work."
-  :smitten   => "They’ll have nearly anyone. This is the hardest ring."
-}
+import ./temperament_picker { TemperamentPicker }
 
 pub view NewValley(on.close) {
   var chosen = game.current.temperament
@@ -18,19 +12,7 @@ pub view NewValley(on.close) {
       <h2>"A new valley"</h2>
       <p>"This replaces your ponds and your notebook. How particular are the new ducks?"</p>
     </hgroup>
-    <div class="temperaments">
-      for temperament in Temperament.all {
-        <button
-          class="plain"
-          aria-pressed={temperament == @chosen}
-          on.click={@chosen = temperament}
-        >
-          <strong>{temperament.name}</strong>
-          <span>"Up to {temperament.allowed.with_noun("difference", "differences")}"</span>
-          <small>{description(temperament)}</small>
-        </button>
-      }
-    </div>
+    <TemperamentPicker chosen={edit @chosen}/>
     <footer>
       <button on.click={on.close()}>"Stay here"</button>
       <StartOver temperament={@chosen} on.start={on.close()}/>
