@@ -38,7 +38,7 @@ main > :global(aside) {
 
 .alert { margin: 0; }
 
-@container (max-width: 77rem) {
+@container (max-width: 82rem) {
   button:not(#look-back) .label { display: none; }
 }
 
