@@ -22,6 +22,9 @@ pub fn Encounter.is_refusal(self) -> Bool { @ducklings.is_empty() }
 
 pub fn Encounter.is_visit(self) -> Bool { @from != @to }
 
+// How particular its ducks were, given the temperament that its valley began with.
+pub fn Encounter.went_by(self, first: Temperament) -> Temperament { @changed_to else first }
+
 // It makes no difference which duck asked, or how many differences were allowed.
 pub fn Encounter.repeats(self, earlier: Encounter) -> Bool {
   (@season, @from, @to) == (earlier.season, earlier.from, earlier.to)

@@ -31,10 +31,15 @@ pub type Valley {
   // This is none until a season ends, in a new valley and in a save from before there was one.
   recorded: History? = none,
 }
-  // Ducks have had ducklings exactly when the pairing rule allowed it at the time.
-  claim every entry in @notebook { entry.is_fair(@temperament_of(entry)) }
+  // Ducks have had ducklings exactly when the pairing rule allowed it at the time. A save is
+  // checked against these as it's read, and that can't call `temperament_of`.
+  claim every entry in @notebook {
+    entry.is_fair(entry.went_by(@changed_from else @temperament))
+  }
   claim if @nest is some(nest) { will_pair(nest.pair.first, nest.pair.second, @temperament) }
-  claim if @nest is some(nest) { @temperament_of(nest) == @temperament }
+  claim if @nest is some(nest) {
+    nest.went_by(@changed_from else @temperament) == @temperament
+  }
   // No two ducks in the valley share an id, and none has an id that's yet to be given out.
   claim @ring.has_distinct_ids() and @ring.has_ids_below(@hatched)
   claim if @nest is some(nest) {
@@ -98,7 +103,7 @@ pub fn Valley.first_temperament(self) -> Temperament { @changed_from else @tempe
 
 // How particular the ducks were when this courtship took place.
 pub fn Valley.temperament_of(self, entry: Encounter) -> Temperament {
-  entry.changed_to else @first_temperament()
+  entry.went_by(@first_temperament())
 }
 
 // The notebook's entry for a courtship that takes place now.

@@ -273,3 +273,20 @@ test "each courtship and visit goes by the number of its time, and keeps it in a
   expect reloaded == game
   expect reloaded.notebook.map(entry => reloaded.temperament_of(entry)) == went_by
 }
+
+test "a save can't be read if a courtship broke the rule of its time" {
+  var game = valley_of(["", "", "", "bbbb bsss"])
+  for chosen in [Temperament.choosy, :easygoing] {
+    game.change_temperament(chosen)
+    game.court(:home, pair_named(game, "Pip Mabel"))
+  }
+
+  if each(false, true) { game.release() }
+  (sound, damaged) = each(
+    (`"changed_from":"choosy"`, `"changed_from":"smitten"`),
+    (`"changed_to":"easygoing"`, `"changed_to":"fussy"`),
+  )
+  save = json.encode(game)
+  expect json.try_decode<Valley>(save) == game
+  expect json.try_decode<Valley>(save.replace(sound, damaged)) is none
+}
