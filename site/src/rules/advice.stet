@@ -62,11 +62,17 @@ spec fn has_a_pair(ponds: Ring, temperament: Temperament) -> Bool {
 }
 
 fn nurseries(ponds: Ring, temperament: Temperament) -> List<Place> {
+  claim result.is_empty() == not has_a_pair(ponds, temperament)
+
   Place.all.filter(pond => can_breed(ponds.ducks(pond), temperament))
 }
 
 // What's left to try when no pond holds a willing pair.
 fn rescue(ponds: Ring) -> Advice {
+  claim every other: Temperament {
+    has_a_pair(ponds, other) == (result is :allow_more(enough) and other.allowed >= enough.allowed)
+  }
+
   least =
     Temperament.all.first_where(other => not nurseries(ponds, other).is_empty()) else return :stuck
   :allow_more(least)

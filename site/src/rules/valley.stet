@@ -176,6 +176,19 @@ pub fn Valley.play(edit self, turn: Turn) {
 
 // A waiting clutch rules this out, so a season always ends with the temperament of its nest.
 pub fn Valley.change_temperament(edit self, chosen: Temperament) {
+  claim if old @nest is not none or chosen == old @temperament {
+    identical(self, old self)
+  } else {
+    @temperament == chosen
+  }
+
+  // It moves no duck, alters no routine, passes no season, and neither wins nor undoes a win.
+  claim @ring == old @ring and @season == old @season and @completed_in == old @completed_in
+  claim @nest == old @nest and @notebook == old @notebook and @carries_on_from(old self)
+
+  // Nor is it a way to try for a better clutch.
+  claim every pair: Pair { @clutch_of(pair) == (old self).clutch_of(pair) }
+
   if @nest is not none or chosen == @temperament { return }
   first = @first_temperament()
   @temperament = chosen
@@ -205,6 +218,12 @@ spec fn Valley.notes_refusal(self, place: Place, pair: Pair) -> Bool {
   }
 }
 
+// The ducklings that this pair would hatch, if they nested now.
+fn Valley.clutch_of(self, pair: Pair) -> List<Duck> {
+  var rng = @luck()
+  numbered(heredity.clutch(pair.first.routine, pair.second.routine, edit rng), @hatched)
+}
+
 // Introduces two ducks of one pond, who nest if they're willing. A refusal costs no time.
 pub fn Valley.court(edit self, place: Place, pair: Pair) {
   spec is_willing = will_pair(pair.first, pair.second, old @temperament)
@@ -218,9 +237,13 @@ pub fn Valley.court(edit self, place: Place, pair: Pair) {
       and nest.from == place
       and nest.to == place
       and nest.ducklings.size == 5
+      and nest.ducklings == old @clutch_of(pair)
   } else {
     @nest is none and @notes_refusal(place, pair)
   }
+
+  // A refusal leaves the luck alone, so one that a change brought about alters no clutch.
+  claim is_willing or every other: Pair { @clutch_of(other) == (old self).clutch_of(other) }
 
   // A refusal that's repeated in a season is noted once.
   claim @notebook.size <= old @notebook.size + 1
@@ -231,10 +254,8 @@ pub fn Valley.court(edit self, place: Place, pair: Pair) {
   if not @can_court(place, pair) { return }
   var entry = @encounter(place, place, pair, [])
   if will_pair(pair.first, pair.second, @temperament) {
-    var rng = @luck()
-    routines = heredity.clutch(pair.first.routine, pair.second.routine, edit rng)
-    entry.ducklings = numbered(routines, @hatched)
-    @hatched += routines.size
+    entry.ducklings = @clutch_of(pair)
+    @hatched += entry.ducklings.size
     @nest = entry
   } else if @notebook.any(earlier => entry.repeats(earlier)) {
     return
@@ -327,6 +348,7 @@ fn Valley.end_season(edit self, kept: [Size], pond: Place) {
   claim @history().endings.last() is some(ending)
     and ending.pond == pond
     and ending.brood(@notebook) == old @brood(kept)
+  claim @past_temperaments().last() == @temperament
 
   var past = @history()
   nest_at = @notebook.size - 1
@@ -358,6 +380,7 @@ fn Valley.end_season(edit self, kept: [Size], pond: Place) {
 fn Valley.see_season_out(edit self) {
   proved require @nest is none and @recorded is none and @season <= @notebook.size
   claim @is_a_season_after(old self)
+  claim every entry in @noted_since(old self) { @temperament_of(entry) == @temperament }
 
   // Every planned visit is received and noted, in turn.
   claim any visitors.plan(ponds, _) returned planned {
@@ -406,6 +429,7 @@ fn Valley.receive_all(edit self, planned: [Visit], edit rng: Rng) {
 
   claim keeps(@notebook, old @notebook) and follows(@noted_since(old self), planned)
   claim are_visits_of(@noted_since(old self), @season)
+  claim every entry in @noted_since(old self) { @temperament_of(entry) == @temperament }
   claim were_residents(@noted_since(old self), old @ring)
   claim every pond: Place {
     @ring.ducks(pond) == living_after(@noted_since(old self), old @ring, pond)
@@ -417,6 +441,7 @@ fn Valley.receive_all(edit self, planned: [Visit], edit rng: Rng) {
     invariant @notebook == old @notebook + noted and follows(noted, planned[..done])
     invariant every pond: Place { @ring.ducks(pond) == living_after(noted, old @ring, pond) }
     invariant were_residents(noted, old @ring)
+    invariant every earlier in noted { @temperament_of(earlier) == @temperament }
     invariant every pond: Place {
       left_in(pond, noted).size <= planned[..done].count(earlier => earlier.to == pond)
     }
@@ -441,6 +466,7 @@ fn Valley.receive(edit self, visit: Visit, edit rng: Rng) {
     and entry.from == visit.from
     and entry.to == visit.to
     and entry.season == @season
+    and @temperament_of(entry) == @temperament
     and entry.ducklings.size <= 1
     and @ring.ducks(visit.to) == five_youngest((old @ring).ducks(visit.to) + entry.ducklings)
 
@@ -495,11 +521,15 @@ pub fn Valley.past_temperaments(self) -> List<Temperament> {
     + @history().endings.map(ending => @temperament_of(@notebook[ending.nest_at]))
 }
 
-// Whether the history and the notebook have only been added to, and only for later seasons.
+// Whether the history and the notebook have only been added to, for later seasons and by the
+// temperament that the ducks had.
 spec fn Valley.carries_on_from(self, earlier: Valley) -> Bool {
   keeps(@notebook, earlier.notebook)
     and @history().begins_with(earlier.history())
-    and every entry in @noted_since(earlier) { entry.season >= earlier.season }
+    and @first_temperament() == earlier.first_temperament()
+    and every entry in @noted_since(earlier) {
+      entry.season >= earlier.season and @temperament_of(entry) == earlier.temperament
+    }
 }
 
 // Every turn carries on from the one before, so a season that has ended never looks different.
@@ -511,6 +541,7 @@ pub proof fn the_past_stays(earlier: Valley, later: Valley, ended: Int) {
     later.past_ponds()[ended].ducks(pond) == earlier.past_ponds()[ended].ducks(pond)
   }
 
+  claim later.past_temperaments()[ended] == earlier.past_temperaments()[ended]
   claim later.noted_in(season) == earlier.noted_in(season)
   claim ended == 0
     or later.history().endings[ended - 1].brood(later.notebook)
