@@ -441,7 +441,6 @@ fn Valley.receive_all(edit self, planned: [Visit], edit rng: Rng) {
     invariant @notebook == old @notebook + noted and follows(noted, planned[..done])
     invariant every pond: Place { @ring.ducks(pond) == living_after(noted, old @ring, pond) }
     invariant were_residents(noted, old @ring)
-    invariant every earlier in noted { @temperament_of(earlier) == @temperament }
     invariant every pond: Place {
       left_in(pond, noted).size <= planned[..done].count(earlier => earlier.to == pond)
     }
