@@ -42,10 +42,14 @@ main > :global(aside) {
   button:not(#look-back) .label { display: none; }
 }
 
+@media (max-width: 70rem) {
+  header { column-gap: 0.5rem; }
+  .tools button { padding-inline: 0.55rem; }
+}
+
 @media (max-width: 60rem) {
   main { grid-template-columns: minmax(0, 44rem); padding: 0.5rem; }
   h1 { font-size: 1.4rem; }
   header { column-gap: 0.4rem; font-size: 0.8rem; }
-  .tools button { padding-inline: 0.55rem; }
   main > :global(aside) { contain: none; min-height: 0; padding: 0.75rem 0.6rem; }
 }
