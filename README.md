@@ -91,7 +91,7 @@ And these say how it works:
 
 - The count of differences is the least that any lining up of two routines can give. It's the same whichever duck asks.
 - The lining up that a replay is given spells out both routines, and marks just the beats where they differ. Two ducks are willing exactly when there are no more marks than are allowed.
-- A nest always has willing parents, and a courtship in the notebook has ducklings exactly if its pair was willing.
+- A nest always has willing parents, and a courtship in the notebook has ducklings exactly if its pair was willing at the time.
 
 **Links**
 
@@ -109,7 +109,14 @@ And these say how it works:
 - No two ducks in the ponds or the nest share an id.
 - A choice that was made about one clutch never settles or lets go of another, even if a second tab has played on or started a new valley.
 - Each visit that the map is given is put in a round, in which its visitor is sent to just that pond. Playing the rounds, and finding last season's visits, are only tested.
-- The advice is to give up exactly when the ring isn't complete and no pond holds a willing pair. Where it says to nest, there's a willing pair, and their brood can go where it says.
+- Unless the ring is complete and has been won, the advice is to give up exactly when no temperament would give any pond a willing pair. If only a change would, it names the least that does. Where it says to nest, there's a willing pair, and their brood can go where it says.
+
+**A change of temperament**
+
+- It's taken exactly when no clutch is waiting, and choosing the present one changes nothing. No other turn changes the temperament.
+- It leaves the ponds, their ducks, the season, the notebook and any win as they were.
+- Neither a change nor a refusal alters the clutch that any pair would hatch.
+- Each courtship and visit goes by the temperament that the ducks have then, and is noted with it.
 
 **The notebook**
 
@@ -119,11 +126,11 @@ And these say how it works:
 
 **History**
 
-- The latest season of the history has just the ponds that the valley has now, and it names the brood that was kept and where that went.
-- No turn changes an earlier season's ponds, its brood or its entries in the notebook. So a season is always given as it stood when it ended.
-- Nothing in the look back, a replay or a family's dialog can make a move. The compiler checks that. Luck comes from the saved game alone, so it can't change either. That "New valley" is off while looking back is only tested.
+- The latest season of the history has just the ponds that the valley has now. It names the brood that was kept, where that went, and the temperament that the season ended with.
+- No turn changes an earlier season's ponds, its temperament, its brood or its entries in the notebook. So a season is always given as it stood when it ended.
+- Nothing in the look back, a replay or a family's dialog can make a move. The compiler checks that. Luck comes from the saved game alone, so it can't change either. That "New valley" and "Change" are off while looking back is only tested.
 - There's a gap exactly when two or more ponds are settled, and it's the closest pair of the outermost two.
-- A link is reported as made or broken exactly when its ponds hold a willing pair at one time and not the other. Who flew off is only tested.
+- A link is reported as made or broken exactly when its ponds hold a willing pair at one time and not the other, each by its own temperament. Who flew off is only tested.
 
 **Families**
 
@@ -143,13 +150,14 @@ And these say how it works:
 
 ## What's checked at run time
 
-A saved game is checked as it's read: seven ponds of at most five ducks, routines of four to eight moves, a nest and a notebook that keep the pairing rule, an id of its own for each duck in the valley, no more seasons than the notebook can account for, a nest that's the notebook's last entry, and a history that replays to today's ponds. A save that's edited by hand can pass those and still tell of a game that never happened.
+A saved game is checked as it's read: seven ponds of at most five ducks, routines of four to eight moves, a nest and a notebook that keep the pairing rule of their time, an id of its own for each duck in the valley, no more seasons than the notebook can account for, a nest that's the notebook's last entry, and a history that replays to today's ponds. A save that's edited by hand can pass those and still tell of a game that never happened.
 
 ## What's only tested
 
 - What the page shows. For all four temperaments, tests read back the ribbons, badges and goals in every season of a whole game, the finale's row of ducks, and the marks in a notebook's replays. The lists, and a whole game played by clicks, are tested with choosy ducks.
 - That choosing two ducks who refuse, in the list or on the map, puts them in the notebook. Also reloading, a second tab, a damaged save, a phone's width, and where the focus goes after a dialog.
-- What the look back, the chart, the families and the lines show, for each of the ticket's cases. Past maps are read back for all four temperaments. Also a second tab, the keyboard, a phone's width, and a save that the page wrote before it had a history.
+- What the look back, the chart, the families and the lines show, for each case of their ticket. Past maps are read back for all four temperaments. Also a second tab, the keyboard, a phone's width, and a save that the page wrote before it had a history.
+- The "Change" dialog, by keyboard, on a phone and with a second tab, and that the page follows a change. Also the advice's words, that replays, past maps and the chart keep their own numbers, and a save from before changes.
 - The lines of "How they parted", against a slow model on random games.
 - That history adds at most a fifth to a save, at 100 and 1,000 seasons.
 - That a visitor lands on the water, and on no other duck.
@@ -157,10 +165,10 @@ A saved game is checked as it's read: seven ponds of at most five ducks, routine
 - Heredity, that visitors are picked with even odds, that the eldest is the one who stands in, that an id isn't used again once its duck has flown off, and that a reload doesn't change your luck.
 - The forecast, and whether the advice is good. A player who follows it, and favors the ducks that differ most, has completed the ring on every seed that was tried.
 
-The sounds are only tested to play without an error. How the scenery and the ducks look was checked by eye. Speed was measured by hand, with `stet profile`: at 1,000 seasons, the look back, a family and "How they parted" each opened in under 0.3 seconds.
+The sounds are only tested to play without an error. How the scenery and the ducks look was checked by eye. Speed was measured by hand, with `stet profile`: at 1,000 seasons, the look back, a family and "How they parted" each opened in under 0.3 seconds. With a change in each of 1,000 seasons, one more change and the look back each took under 0.2.
 
 ## The code
 
-In site/src, rules/ has the game and its claims, with no vars or views. game.stet has the state, looking_back.stet says whether the past is showing, art/ draws on the canvases, and views/ has the markup.
+In site/src, rules/ has the game and its claims, with no vars or views. game.stet has the state, looking_back.stet says which past season is showing, if any, art/ draws on the canvases, and views/ has the markup.
 
 It uses Stet's look, icons, dialogs, toasts and tooltips. It leaves out extra/diff_view, which compares text: a replay has to mark exactly the edits that the pairing rule counted, in time with the dance. It leaves out extra/data_table, since a pond is at most five buttons and the notebook is a list of sentences, and extra/zoomable, since the whole map fits a phone. It leaves out extra/tree_view, since a family shows two parents at a time with their marks and a line never branches, and widgets/range_slider, since the seasons need one thumb. Stet has no part for charts, so the gap's is plain SVG.

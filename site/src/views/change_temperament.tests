@@ -1,6 +1,6 @@
 import test_tabs { BrowserTab, css, open_tab, wait }
 import ../helpers { expect_map, open_game, ribbons, tiles_in }
-import ../rules/fixtures { after_short_game, limits, valley_of }
+import ../rules/fixtures { limits, valley_of }
 import ../rules/valley { Valley }
 
 with test_tabs
