@@ -8,7 +8,7 @@ Each season:
 2. Choose two or three of the five ducklings, and settle them there or in the next pond.
 3. Visitors fly between neighboring ponds, and blend the families again.
 
-The notebook replays any courtship, and the badge between two ponds plays their closest pair. "Look back" shows any earlier season, every duck has a family to open, and any courtship can tell how its two ducks parted. "New valley" offers ducks that allow from one to four differences, and "Change" alters that number in the valley that you have. The game is saved in the browser.
+The notebook replays any refusal, nesting or visit, and the badge between two ponds plays their closest pair. "Look back" shows any earlier season, every duck has a family to open, and any courtship can tell how its two ducks parted. "New valley" offers ducks that allow from one to four differences, and "Change" alters that number in the valley that you have. The game is saved in the browser.
 
 It's written in Stet, whose web pages are experimental, and has only been tried in Chromium.
 
@@ -107,36 +107,42 @@ And these say how it works:
 - Either way the season ends, and there's a visit between each two settled neighbors, up to three in all. Every visit that's planned is received and noted, and both of its ducks live in their ponds when they court.
 - A welcome visitor leaves one duckling in the pond that it visits, and a refused one changes no pond. Each pond then holds the five youngest of its own ducks and those newcomers, or all of them if there are fewer. The ring is judged after that.
 - No two ducks in the ponds or the nest share an id.
-- A choice that was made about one clutch never settles or lets go of another, even if a second tab has played on or started a new valley.
-- Each visit that the map is given is put in a round, in which its visitor is sent to just that pond. Playing the rounds, and finding last season's visits, are only tested.
-- Unless the ring is complete and has been won, the advice is to give up exactly when no temperament would give any pond a willing pair. If only a change would, it names the least that does. Where it says to nest, there's a willing pair, and their brood can go where it says.
+- Settling a clutch, or letting it go, never acts on a different clutch, even if a second tab has played on or started a new valley. That the page forgets the chosen ducklings when another tab plays is only tested.
+- When the map acts out a visit, it sends the visitor to just the pond where it courts. That it acts out all of last season's visits, one after another where it must, is only tested.
+
+**The advice**
+
+- It's to give up exactly when no temperament would give any pond a willing pair. If only a change would give one, it names the least number that does.
+- A ring that's complete and has been won is the exception. The advice then only says so, even if no pond has a pair.
+- Where it says to nest, there's a willing pair, and their brood can go where it says.
 
 **A change of temperament**
 
-- It's taken exactly when no clutch is waiting, and choosing the present one changes nothing. No other turn changes the temperament.
+- It's accepted exactly when no clutch is waiting, and choosing the present temperament changes nothing. No other move changes the temperament.
 - It leaves the ponds, their ducks, the season, the notebook and any win as they were.
 - Neither a change nor a refusal alters the clutch that any pair would hatch.
-- Each courtship and visit goes by the temperament that the ducks have then, and is noted with it.
+- Each courtship and visit goes by the temperament that the ducks have then, and a new entry in the notebook records that temperament.
 
 **The notebook**
 
-- When two ducks of a pond court, they're in the notebook afterward, with the season and the pond. Repeating a refusal in that season, in either order, changes nothing.
-- No method of a valley removes or alters an entry, or changes the temperament that it's replayed by.
-- The page only saves a game through `play` in game.stet, or from the "Start over" button. The compiler checks that for every handler.
+- When two ducks of a pond refuse each other or hatch a clutch, they're in the notebook afterward, with the season and the pond. A willing pair that you only watch isn't noted.
+- Repeating a refusal in that season, in either order, adds nothing. So after a change, its replay still has the number of the first time.
+- No move removes or alters an entry, or changes the temperament that it's replayed by.
+- The page only saves a game by making a move, or from the "Start over" button. The compiler checks that for the whole page.
 
 **History**
 
 - The latest season of the history has just the ponds that the valley has now. It names the brood that was kept, where that went, and the temperament that the season ended with.
-- No turn changes an earlier season's ponds, its temperament, its brood or its entries in the notebook. So a season is always given as it stood when it ended.
+- No move changes an earlier season's ponds, its temperament, its brood or its entries in the notebook. So the history keeps each season as it stood when it ended. That the look back picks the right one is only tested.
 - Nothing in the look back, a replay or a family's dialog can make a move. The compiler checks that. Luck comes from the saved game alone, so it can't change either. That "New valley" and "Change" are off while looking back is only tested.
 - There's a gap exactly when two or more ponds are settled, and it's the closest pair of the outermost two.
 - A link is reported as made or broken exactly when its ponds hold a willing pair at one time and not the other, each by its own temperament. Who flew off is only tested.
 
 **Families**
 
-- A duck's hatching is an entry of the notebook that has it as a duckling. It's called a founder exactly when there's none.
-- The ancestor that's named is shared, and no shared one has a later id. None is named only if none is shared.
-- Every step of a line goes from a parent to its duckling, as the notebook has them, and the line ends with the right duck. Where it begins, and which parent it follows, are only tested.
+- A duck's family comes from the notebook's entry for its hatching, and calls it a founder exactly when there's no such entry.
+- "How they parted" names an ancestor exactly when the two ducks share one. Of those that they share, it's the last in the order of naming.
+- Every step of a line goes from a parent to its duckling, as the notebook has them, and the line ends with the right duck. That it goes all the way back to that ancestor or to a real founder, and which parent it follows, are only tested.
 
 **The finale's row**
 
@@ -144,7 +150,7 @@ And these say how it works:
 
 ## Where the proofs stop
 
-- They end at the values that the rules give. That a click makes the right move, and that the page draws what it's given, are only tested. So is the one line of `play`, which hands a move to the saved valley.
+- They end at the values that the rules give. That a click makes the right move, and that the page draws what it's given, are only tested. So is handing a move to the saved game, which is one line in game.stet.
 - They cover calls that return without a panic. Lining up two routines and finding a link are also proved not to panic, short of running out of stack.
 - Keeping the notebook is up to the browser. It can be cleared. It's full after some thousands of seasons, and the page then says that it couldn't save. If two tabs save within a few milliseconds, one move may be lost.
 
