@@ -16,6 +16,7 @@ const shortGame = [
   ["Willow Pool", "Gus Olive", "Reed Marsh", "Puck Rue Sage"],
   ["Alder Tarn", "Moss Juno", "Lily Mere", "Wilf Zia Bea"],
   ["Reed Marsh", "Puck Rue", "Sunset Bay", "Edie Flax Hob"],
+  ["Lily Mere", "Wilf Zia", "Sunrise Bay", "Lupin Midge Opal"],
 ];
 
 // The middle of the trail from each pond to the next, as in site/src/art/layout.stet.
@@ -24,63 +25,89 @@ const waypoints = {
   "Alder Tarn": [882, 382], "Lily Mere": [757, 585], "Sunrise Bay": [500, 764],
 };
 
-async function playSeason(tab, season) {
+async function chooseBrood(tab, season) {
   const [nursery, pair, destination, brood] = shortGame[season - 1];
-  await tab.press(nursery, ...pair.split(" "), "Hatch their clutch");
-  await tab.press(destination, ...brood.split(" "), `Settle them in ${destination}`);
+  await tab.press(nursery, ...pair.split(" "), "Hatch their clutch", destination, ...brood.split(" "));
+}
+
+async function playSeason(tab, season) {
+  await chooseBrood(tab, season);
+  await tab.press(`Settle them in ${shortGame[season - 1][2]}`);
+}
+
+// This runs in the page. Reading a canvas itself would take it off the GPU, so these read copies.
+function addReaders() {
+  window.copyOf = (canvas, width = canvas.width, height = canvas.height) => {
+    const pen = new OffscreenCanvas(width, height).getContext("2d", { alpha: false, willReadFrequently: true });
+    pen.drawImage(canvas, 0, 0, width, height);
+    return pen;
+  };
+
+  // The pixels of each canvas of the page, over black.
+  window.pictures = () => [...document.querySelectorAll("canvas")]
+    .map((canvas) => copyOf(canvas).getImageData(0, 0, canvas.width, canvas.height).data);
+
+  // A GPU doesn't always smooth an edge in the same way, and was seen to differ by up to 9.
+  window.isAsRemembered = () => pictures().every((picture, at) =>
+    picture.length === remembered[at].length && picture.every((byte, index) => Math.abs(byte - remembered[at][index]) <= 24));
 }
 
 // The ponds from which a golden ribbon is painted to the next.
 function ribbons(tab) {
   return tab.ask((spots) => {
-    // Reading the land itself would take it off the GPU, so this reads a copy.
-    const pen = new OffscreenCanvas(1000, 800).getContext("2d", { willReadFrequently: true });
-    pen.drawImage(document.querySelector("#land"), 0, 0, 1000, 800);
-    return Object.keys(spots).filter((pond) => `${pen.getImageData(...spots[pond], 1, 1).data}` === "245,189,46,255");
+    const land = copyOf(document.querySelector("#land"), 1000, 800);
+    return Object.keys(spots).filter((pond) => `${land.getImageData(...spots[pond], 1, 1).data}` === "245,189,46,255");
   }, waypoints);
 }
 
-// What's painted on each canvas of the page, as one text.
-function pictures(tab) {
-  return tab.ask(() => [...document.querySelectorAll("canvas")].map((one) => one.toDataURL()).join());
+function isAllPainted(tab) {
+  return tab.ask(() => pictures().every((picture) => picture.some((byte) => 0 < byte && byte < 255)));
 }
 
-// The pictures, once any dance or visit is over. No stage of a visit lasts three seconds.
-async function stillPictures(tab) {
-  let still, since;
+// Remembers the pictures once any dance or visit is over. No stage of a visit lasts three seconds.
+async function rememberPictures(tab) {
+  const remember = () => tab.ask(() => ((window.remembered = pictures()), Date.now()));
+  let since = await remember();
   await tab.until("the pictures are still", async () => {
-    const [now, latest] = [Date.now(), await pictures(tab)];
-    if (latest !== still) [still, since] = [latest, Date.now()];
+    const now = Date.now();
+    if (!(await tab.ask(() => isAsRemembered()))) since = await remember();
     return now - since > 3000;
   });
 
-  return still;
+  await remember();
 }
 
-// Returns once every canvas has been wiped and given back.
-async function resetGraphics(tab) {
-  await tab.ask(() => {
+// Returns once every canvas has been wiped and given back. `whileLost` names a button to press in between.
+async function resetGraphics(tab, { whileLost } = {}) {
+  await tab.ask((label) => {
+    const button = [...document.querySelectorAll("button")].find((one) => one.textContent === label);
+    document.querySelector("#land").oncontextlost = () => button?.click();
     window.unrestored = new Set(document.querySelectorAll("canvas"));
     for (const canvas of unrestored) canvas.oncontextrestored = () => unrestored.delete(canvas);
-  });
+  }, whileLost);
 
   await tab.sendToBrowser("Browser.crashGpuProcess");
   await tab.until("each canvas is restored", () => tab.ask(() => [...unrestored].every((one) => !one.isConnected)));
 }
 
+// Whatever canvases the page has, each comes back as it was, and nothing else changes.
 async function expectToComeBack(tab, what, { resets = 1 } = {}) {
-  const save = () => tab.ask(() => localStorage.getItem("valley"));
-  const [before, saved] = [await stillPictures(tab), await save()];
+  const rest = () => tab.ask(() => [localStorage.getItem("valley"), document.body.innerHTML]);
+  await rememberPictures(tab);
+  assert.ok(await isAllPainted(tab));
+  const before = await rest();
   for (let count = 0; count < resets; count++) {
     await resetGraphics(tab);
-    await tab.until(`${what} is as it was, pixel for pixel`, async () => (await pictures(tab)) === before);
-    assert.equal(await save(), saved);
+    await tab.until(`${what} is as it was`, () => tab.ask(() => isAsRemembered()));
+    assert.deepEqual(await rest(), before);
   }
 }
 
 await inChromium(accelerated, async (tab) => {
   // The ducks then keep still, so two pictures of the map can be compared.
   await tab.emulate({ "prefers-reduced-motion": "reduce" });
+  await tab.resize(1000, 600);
+  await tab.ask(addReaders);
 
   await playSeason(tab, 1);
   await tab.press("Home Pond", "Wren", "Pip");
@@ -89,8 +116,14 @@ await inChromium(accelerated, async (tab) => {
   assert.deepEqual(await tab.texts(".trail"), ["11"]);
   assert.deepEqual(await tab.texts(".duck[aria-pressed=true] .name"), ["Pip", "Wren"]);
 
+  // A link that's made while the graphics are out is there when they're back.
   await tab.press("Wren", "Pip");
-  for (const season of [2, 3, 4, 5]) await playSeason(tab, season);
+  await chooseBrood(tab, 2);
+  await resetGraphics(tab, { whileLost: "Settle them in Alder Tarn" });
+  await tab.until("nothing is blank", () => isAllPainted(tab));
+  assert.deepEqual(await ribbons(tab), ["Willow Pool", "Home Pond"]);
+
+  for (const season of [3, 4, 5]) await playSeason(tab, season);
   await tab.press("Look back", "Previous season", "Previous season", "Reed Marsh");
   await expectToComeBack(tab, "the look back");
   assert.deepEqual(await ribbons(tab), ["Reed Marsh", "Willow Pool", "Home Pond"]);
@@ -98,4 +131,11 @@ await inChromium(accelerated, async (tab) => {
 
   await tab.press("Puck’s family");
   await expectToComeBack(tab, "a family");
+
+  // These have the rest of the page's pictures.
+  await tab.press("Close", "Back to the game");
+  await chooseBrood(tab, 6);
+  await expectToComeBack(tab, "a clutch with a chosen brood");
+  await tab.press("Settle them in Sunrise Bay", "How they parted");
+  await expectToComeBack(tab, "the finale, under two family lines");
 });

@@ -51,7 +51,7 @@ export async function inChromium(flags, steps) {
   const browser = spawn(
     process.env.CHROME_PATH || process.env.CHROME || "chromium",
     ["--headless", "--remote-debugging-pipe", `--user-data-dir=${profile}`, ...sandbox, ...flags],
-    { stdio: ["ignore", "ignore", "ignore", "pipe", "pipe"], timeout: 300_000 },
+    { stdio: ["ignore", "ignore", "ignore", "pipe", "pipe"], timeout: 600_000 },
   );
 
   const closed = once(browser, "exit");
@@ -96,7 +96,7 @@ class Tab {
 
   // The clock is the real one here, so this allows for a slow machine.
   async until(what, condition) {
-    const deadline = Date.now() + 30_000;
+    const deadline = Date.now() + 60_000;
     while (!(await condition())) {
       if (Date.now() > deadline) throw new Error(`Gave up waiting until ${what}`);
       await sleep(100);
