@@ -12,10 +12,10 @@ The notebook replays any refusal, nesting or visit, and the badge between two po
 
 It's written in Stet, whose web pages are experimental, and has only been tried in Chromium.
 
-    stet run --watch    # serves it, with Node 22.15 or later
-    stet test           # runs the tests, which need Chromium
-    stet prove          # proves the claims
-    stet release        # writes the site to site/dist
+    stet run --watch     # serves it, with Node 22.15 or later
+    stet test --scripts  # runs the tests, which need Chromium
+    stet prove           # proves the claims
+    stet release         # writes the site to site/dist
 
 ## Decided
 
@@ -53,6 +53,10 @@ Where the brief is silent, this page decides:
 - A save that can't be read, or that fails the checks below, is set aside. The page says so, and starts from the first valley. At the next move, the old text is copied to the storage key "valley.unread".
 - A visitor lands clear of the residents, who make way for it.
 - The finale's row has living ducks, and the two on either side of each link are willing. As few ponds as possible show two ducks, and the rest show one.
+
+**What a player can see**
+
+- When the browser has reset its graphics, every picture comes back by itself, in the look back and in dialogs too. A reset changes no game, lets go of nothing that's chosen, and doesn't start a dance over.
 
 **Changing how particular the ducks are**
 
@@ -164,6 +168,7 @@ A saved game is checked as it's read: seven ponds of at most five ducks, routine
 - That choosing two ducks who refuse, in the list or on the map, puts them in the notebook. Also reloading, a second tab, a damaged save, a phone's width, and where the focus goes after a dialog.
 - What the look back, the chart, the families and the lines show, for each case of their ticket. Past maps are read back for all four temperaments. Also a second tab, the keyboard, a phone's width, and a save that the page wrote before it had a history.
 - The "Change" dialog, by keyboard, on a phone and with a second tab, and that the page follows a change. Also the advice's words, that replays, past maps and the chart keep their own numbers, and a save from before changes.
+- That each picture comes back after Chromium's GPU process is restarted, with the right ribbons, even if a season ends meanwhile.
 - The lines of "How they parted", against a slow model on random games.
 - That history adds at most a fifth to a save, at 100 and 1,000 seasons.
 - That a visitor lands on the water, and on no other duck.
@@ -175,6 +180,6 @@ The sounds are only tested to play without an error. How the scenery and the duc
 
 ## The code
 
-In site/src, rules/ has the game and its claims, with no vars or views. game.stet has the state, looking_back.stet says which past season is showing, if any, art/ draws on the canvases, and views/ has the markup.
+In site/src, rules/ has the game and its claims, with no vars or views. game.stet has the state, looking_back.stet says which past season is showing, if any, art/ draws on the canvases, and views/ has the markup. The scripts in test/ drive the built site in Chromium, for what a page test can't do.
 
 It uses Stet's look, icons, dialogs, toasts and tooltips. It leaves out extra/diff_view, which compares text: a replay has to mark exactly the edits that the pairing rule counted, in time with the dance. It leaves out extra/data_table, since a pond is at most five buttons and the notebook is a list of sentences, and extra/zoomable, since the whole map fits a phone. It leaves out extra/tree_view, since a family shows two parents at a time with their marks and a line never branches, and widgets/range_slider, since the seasons need one thumb. Stet has no part for charts, so the gap's is plain SVG.

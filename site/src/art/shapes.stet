@@ -27,6 +27,16 @@ pub fn start_picture(pen: Pen, width: F64, height: F64) {
   pen.line_join = :round
 }
 
+// Paints a still picture, and paints it again each time that the browser resets its graphics, since
+// that wipes the canvas.
+pub fn keep_painted(canvas: HTMLCanvasElement, paint: fn(Pen)) {
+  pen = canvas.get_context("2d") else return
+  loop {
+    paint(pen)
+    _ = await canvas.next_contextrestored()
+  }
+}
+
 pub fn fill(pen: Pen, color: Str) {
   pen.fill_style = color
   pen.fill()

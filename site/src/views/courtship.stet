@@ -1,6 +1,7 @@
 // Plays a courtship, above its two routines with their differences marked.
 import browser
 import icons { Icon }
+import ../art/shapes
 import ../art/stage
 import ../rules/comparison { Beat, line_up }
 import ../rules/duck { Temperament, will_pair }
@@ -28,10 +29,12 @@ pub view Courtship(pair: Pair, temperament: Temperament, notebook: [Encounter]) 
       index = time.floor().to_int_clamped(0, @beats.size)
       if @playing != index and @beats.get(index) is some(beat) { sound_out(beat) }
       @playing = index
+      if time >= F64(@beats.size) + stage.ending_beats { break }
       stage.draw(pen, pair, @beats, @is_willing, time)
-      if time >= F64(@beats.size) + stage.ending_beats { return }
       time = (await Window.next_frame() - start) / beat_ms
     }
+
+    await shapes.keep_painted(canvas, still => stage.draw(still, pair, @beats, @is_willing, time))
   }
 
   <div class="courtship">

@@ -3,7 +3,7 @@ import browser
 import icons { Icon }
 import ../art/duck_art { Pose }
 import ../art/point { at }
-import ../art/shapes
+import ../art/shapes { Pen }
 import ../game
 import ../rules/advice { distance_to }
 import ../rules/duck { Duck }
@@ -90,12 +90,11 @@ pub view Portrait(sitter: Duck) {
   <canvas
     key={in_words(sitter.routine)}
     aria-hidden="true"
-    on.mount={paint_portrait(element, sitter)}
+    on.mount={await shapes.keep_painted(element, pen => paint_portrait(pen, sitter))}
   ></canvas>
 }
 
-fn paint_portrait(canvas: HTMLCanvasElement, sitter: Duck) {
-  pen = canvas.get_context("2d") else return
+fn paint_portrait(pen: Pen, sitter: Duck) {
   shapes.start_picture(pen, 60.0, 42.0)
   duck_art.draw(pen, sitter.routine, Pose { position: at(28.0, 37.0) })
 }

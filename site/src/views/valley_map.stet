@@ -21,17 +21,23 @@ pub view ValleyMap(
 ) {
   live links = ponds.links(temperament)
   live ribbons = @links.map(link => (link is :linked(_), link is :parted(_)))
+  var is_wiped = false
 
-  // The land takes a while to paint, so it's only done again when it would look different.
+  // The land takes a while to paint, so it's only done again when it would look different, or when
+  // the browser has wiped it in resetting its graphics.
   fn paint_land(canvas: HTMLCanvasElement) {
     pen = canvas.get_context("2d") else return
+    canvas.on_contextrestored(_ => @is_wiped = true)
     loop {
       painted = (shapes.pixel_width(canvas), @ribbons)
+      @is_wiped = false
       shapes.start_picture(pen, layout.width, layout.height)
       scenery.draw_ground(pen)
       for pond in Place.all { trails.draw(pen, pond, @links[Int(pond)]) }
       scenery.draw_landmarks(pen)
-      while painted == (shapes.pixel_width(canvas), @ribbons) { _ = await Window.next_frame() }
+      while not @is_wiped and painted == (shapes.pixel_width(canvas), @ribbons) {
+        _ = await Window.next_frame()
+      }
     }
   }
 
