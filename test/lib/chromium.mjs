@@ -1,5 +1,5 @@
 // Drives the built site in Chromium, by its DevTools protocol. That's for what test_tabs can't do,
-// such as restarting the GPU process.
+// such as restarting the GPU process or forcing colors.
 import { spawn } from "node:child_process";
 import { once } from "node:events";
 import { mkdtemp, readFile, rm } from "node:fs/promises";
