@@ -35,16 +35,32 @@ async function readScreen(png, selector) {
 
 const contrast = (one, other) => Math.max(one, other) / Math.min(one, other);
 
-// Returns the words and moves that it read.
-async function expectReadable(tab, selector) {
+// Whatever is chosen in `scope` can be read, and its paper stands out from that of every button
+// that isn't. Returns the words and moves of each.
+async function readChoices(tab, scope) {
   await tab.ask(() => Promise.allSettled(document.getAnimations().map((one) => one.finished)));
   const { data } = await tab.send("Page.captureScreenshot", { optimizeForSpeed: true });
-  const matches = await tab.ask(readScreen, data, selector);
-  for (const { name, paper, ink } of matches.flat()) {
+  const chosen = await tab.ask(readScreen, data, `${scope} [aria-pressed=true]`);
+  const others = (await tab.ask(readScreen, data, `${scope} [aria-pressed=false]`)).flat();
+  for (const { name, paper, ink } of chosen.flat()) {
     assert.ok(contrast(paper, ink) >= 4.5, `"${name}" has a contrast of ${contrast(paper, ink).toFixed(1)}`);
+    assert.ok(others.every((other) => contrast(paper, other.paper) >= 3), `"${name}" doesn't look chosen`);
   }
 
-  return matches.map((parts) => parts.map(({ name }) => name).join(" "));
+  return chosen.map((parts) => parts.map(({ name }) => name).join(" "));
+}
+
+// It's the same with the pointer on each, where a click leaves it.
+async function expectChoices(tab, scope, expected) {
+  const middles = await tab.ask((selector) => [...document.querySelectorAll(selector)]
+    .map((one) => one.getBoundingClientRect())
+    .map(({ x, y, width, height }) => ({ x: x + width / 2, y: y + height / 2 })), `${scope} [aria-pressed=true]`);
+
+  for (const spot of [...middles, { x: 0, y: 0 }]) {
+    await tab.send("Input.dispatchMouseEvent", { type: "mouseMoved", ...spot });
+    await tab.nextFrame();
+    assert.deepEqual(await readChoices(tab, scope), expected);
+  }
 }
 
 for (const theme of ["light", "dark"]) {
@@ -53,12 +69,22 @@ for (const theme of ["light", "dark"]) {
     await tab.resize(1280, 800, 2);
 
     await tab.press("Mabel", "Wren");
-    assert.deepEqual(await expectReadable(tab, ".duck[aria-pressed=true]"), [
+    await expectChoices(tab, "main", [
+      "Home Pond",
       "Mabel whistle bob whistle bob splash whistle splash",
       "Wren bob whistle bob whistle whistle splash",
     ]);
 
-    await tab.press("Change");
-    assert.deepEqual(await expectReadable(tab, "dialog [aria-pressed=true]"), ["choosy Up to 2 differences A good first ring."]);
+    for (const [opener, closer] of [["Change", "Cancel"], ["New valley", "Stay here"]]) {
+      await tab.press(opener);
+      await expectChoices(tab, "dialog", ["choosy Up to 2 differences A good first ring."]);
+      await tab.press(closer);
+    }
+
+    await tab.press("Mabel", "Wren", "Pip", "Mabel", "Hatch their clutch", "Gus");
+    await expectChoices(tab, "main", ["Willow Pool", "On to Willow Pool", "Gus whistle bob bob bob splash whistle splash 1"]);
+
+    await tab.press("Look back");
+    await expectChoices(tab, "main", ["Look back Look back", "Home Pond"]);
   });
 }
