@@ -57,6 +57,7 @@ Where the brief is silent, this page decides:
 **What a player can see**
 
 - When the browser has reset its graphics, every picture comes back by itself, in the look back and in dialogs too. A reset changes no game, lets go of nothing that's chosen, and doesn't start a dance over.
+- In high-contrast mode, whatever is chosen takes the theme's own colors for a selection. Its words and moves need a contrast of at least 4.5 to 1.
 
 **Changing how particular the ducks are**
 
@@ -169,6 +170,7 @@ A saved game is checked as it's read: seven ponds of at most five ducks, routine
 - What the look back, the chart, the families and the lines show, for each case of their ticket. Past maps are read back for all four temperaments. Also a second tab, the keyboard, a phone's width, and a save that the page wrote before it had a history.
 - The "Change" dialog, by keyboard, on a phone and with a second tab, and that the page follows a change. Also the advice's words, that replays, past maps and the chart keep their own numbers, and a save from before changes.
 - That each picture comes back after Chromium's GPU process is restarted, with the right ribbons, even if a season ends meanwhile.
+- That what's chosen has that contrast, and stands out from what isn't, in Chromium's light and dark forced colors. Windows' own themes haven't been tried.
 - The lines of "How they parted", against a slow model on random games.
 - That history adds at most a fifth to a save, at 100 and 1,000 seasons.
 - That a visitor lands on the water, and on no other duck.

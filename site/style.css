@@ -34,6 +34,20 @@ h2 { font-family: var(--font-heading); }
 .step > footer { position: sticky; bottom: 0; display: flex; gap: 0.5rem; background: var(--sheet); }
 .step > footer .primary { flex: 1; }
 
+/* Stet's look keeps a high-contrast theme from replacing the colors of a pressed button. So whatever
+   is chosen drops its own, in any view, and takes the theme's pair for a selection. */
+@media (forced-colors: active) {
+  [aria-pressed="true"] {
+    border-color: ButtonText !important;
+    outline-color: ButtonText !important;
+    background: Highlight !important;
+    color: HighlightText !important;
+    box-shadow: none !important;
+  }
+
+  [aria-pressed="true"] * { forced-color-adjust: none; background: none !important; color: inherit !important; }
+}
+
 .toasts { --toasts-inset: auto auto 1rem 1rem; }
 
 dialog { background: var(--sheet); }
