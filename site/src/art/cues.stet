@@ -123,6 +123,11 @@ pub fn keep_visitors(edit cues: List<Cue>, visits: [Encounter]) {
 
 fn landing(visit: Encounter) -> Point { guest_spot(visit.to, visit.from) }
 
+pub const answer_radius = 14.0
+
+// Where the heart or cross goes, for a visitor that has landed.
+pub fn answer_spot(visit: Encounter) -> Point { landing(visit).moved(0.0, -56.0) }
+
 pub fn send_visitors(edit cues: List<Cue>, round: Round) {
   // Every visitor is on the map, and only where it courts.
   claim every visit in round.visits {

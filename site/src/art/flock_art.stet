@@ -1,6 +1,7 @@
 // Draws the parts of the map that move.
 import browser
 import ../rules/encounter { Encounter }
+import ./cues { answer_radius, answer_spot }
 import ./duck_art { Pose }
 import ./flock { Sprite }
 import ./layout
@@ -38,6 +39,10 @@ pub fn draw_halo(pen: Pen, sprite: Sprite) {
 pub fn draw_answer(pen: Pen, visit: Encounter, sprites: [Sprite]) {
   visitor = sprites.first_where(sprite => sprite.duck == visit.pair.first) else return
   if layout.pond_at(visitor.position) != visit.to { return }
-  above = visitor.position.moved(0.0, -56.0)
-  if visit.is_refusal() { marks.cross(pen, above, 14.0) } else { marks.heart(pen, above, 14.0) }
+  spot = answer_spot(visit)
+  if visit.is_refusal() {
+    marks.cross(pen, spot, answer_radius)
+  } else {
+    marks.heart(pen, spot, answer_radius)
+  }
 }
