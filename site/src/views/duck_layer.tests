@@ -1,6 +1,8 @@
-import test_tabs { BrowserTab, wait }
+import test_tabs { BoundingBox, BrowserTab, becomes_true, css, wait }
+import ../art/cues { answer_radius, answer_spot }
 import ../helpers { map_color, open_game }
-import ../rules/fixtures { dancer, valley_of }
+import ../rules/encounter { Encounter }
+import ../rules/fixtures { after_short_game, dancer, valley_of }
 import ../rules/ring { Pair }
 import ../rules/valley { Valley }
 
@@ -76,4 +78,58 @@ test "a visitor has open water between it and a full pond's residents" with test
     x => map_color(tab, "#ducks", layout.center(visit.to).moved(side * x, -27.0))
   )
   expect colors.map(color => color.a == 255) == [true, false, true]
+}
+
+// Goes by the pink in the middle of a heart, or the red above the middle of a cross.
+fn answer_shown(tab: BrowserTab, visit: Encounter) -> Str {
+  spot = answer_spot(visit)
+  (middle, top) = (map_color(tab, "#ducks", spot), map_color(tab, "#ducks", spot.moved(0.0, -8.0)))
+  if (middle.r, middle.g) == (0xec, 0x5f) { return "heart" }
+  if (top.r, top.g) == (0xbb, 0x2f) { "cross" } else { "nothing" }
+}
+
+// The whole of it is on the map, and it shares no pixel with a signpost or a badge.
+fn expect_answer_in_sight(tab: BrowserTab, visit: Encounter) {
+  map = tab.bounding_box(css(".map"))
+  scale = map.width / layout.width
+  corner = answer_spot(visit).moved(-answer_radius, -answer_radius)
+  size = 2.0 * answer_radius
+  expect 0.0 <= corner.x <= layout.width - size and 0.0 <= corner.y <= layout.height - size
+
+  answer = BoundingBox {
+    x: map.x + corner.x * scale,
+    y: map.y + corner.y * scale,
+    width: size * scale,
+    height: size * scale,
+  }
+
+  labels = tab.texts(css(".map button"))
+  var in_the_way = List<Text>()
+  for at, box in tab.bounding_boxes(css(".map button")) {
+    if box.overlaps(answer) {
+      in_the_way.push("{labels[at]}, for a visit to {visit.to.title}")
+    }
+  }
+
+  expect in_the_way == []
+}
+
+test "the hearts and crosses of the short game are in sight" with test_tabs {
+  set_time_limit(120s)
+  (width, height) = each((390, 750), (320, 568), (1366, 768))
+  (ended, expected) = each(
+    (4, "Bea’s cross in Alder Tarn, Olive’s heart in Home Pond, Wren’s heart in Alder Tarn"),
+    (5, "Gus’s heart in Reed Marsh, Ivo’s cross in Lily Mere, Rue’s heart in Sunset Bay"),
+  )
+  saved = after_short_game(seasons: ended)
+  tab = open_game(saved)
+  tab.resize(width, height, pixel_ratio: 3.0)
+  wait(5s)
+  var seen = List<Text>()
+  for visit in saved.last_visits() {
+    seen.push("{visit.pair.first.name()}’s {answer_shown(tab, visit)} in {visit.to.title}")
+    expect_answer_in_sight(tab, visit)
+  }
+
+  expect seen.sorted().join(", ") == expected
 }
