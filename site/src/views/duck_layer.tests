@@ -1,4 +1,4 @@
-import test_tabs { BoundingBox, BrowserTab, becomes_true, css, wait }
+import test_tabs { BoundingBox, BrowserTab, css, wait }
 import ../art/cues { answer_radius, answer_spot }
 import ../helpers { map_color, open_game }
 import ../rules/encounter { Encounter }
@@ -132,4 +132,42 @@ test "the hearts and crosses of the short game are in sight" with test_tabs {
   }
 
   expect seen.sorted().join(", ") == expected
+}
+
+// Every pond is full, and every badge has two digits, so they're as wide as they get.
+fn after_crowded_visits(seed: u32) -> Valley {
+  var saved = valley_of(["bbbb bbbb bbbb bbbb bbbb"; 7], seed: seed)
+  saved.court(:home, Pair { first: dancer(15, "bbbb"), second: dancer(16, "bbbb") })
+  saved.release()
+  saved
+}
+
+// A scroll bar leaves 305 of a window's 320. The panel moves beside the map at 961.
+const widths = [305, 320, 340, 360, 390, 430, 500, 564, 720, 960, 961, 1366, 2560]
+
+test "on all 14 routes, a visitor's mark is in sight at any width" with test_tabs {
+  set_time_limit(120s)
+  var routes = Set<(Place, Place)>(), seed: u32 = 0
+  while routes.size < 14 {
+    seed += 1
+    saved = after_crowded_visits(seed)
+    fresh = saved.last_visits().filter(visit => not routes.has((visit.from, visit.to)))
+    if fresh.is_empty() { continue }
+
+    tab = open_game(saved)
+    for _ in 0..14 {
+      wait(1s)
+      for visit in fresh {
+        if answer_shown(tab, visit) == "heart" { routes.add((visit.from, visit.to)) }
+      }
+    }
+
+    expect fresh.all(visit => routes.has((visit.from, visit.to)))
+    for width in widths {
+      tab.resize(width, width)
+      for visit in fresh { expect_answer_in_sight(tab, visit) }
+    }
+
+    tab.close()
+  }
 }
