@@ -58,6 +58,7 @@ Where the brief is silent, this page decides:
 
 - When the browser has reset its graphics, every picture comes back by itself, in the look back and in dialogs too. A reset changes no game, lets go of nothing that's chosen, and doesn't start a dance over.
 - In high-contrast mode, whatever is chosen takes the theme's own colors for a selection. Its words and moves need a contrast of at least 4.5 to 1.
+- A visitor's heart or cross is over it, or beside it where a signpost or a badge would be in the way on a phone. It's clear of them all at any width from 320 up.
 
 **Changing how particular the ducks are**
 
@@ -173,7 +174,7 @@ A saved game is checked as it's read: seven ponds of at most five ducks, routine
 - That what's chosen has that contrast, and stands out from what isn't, in Chromium's light and dark forced colors. Windows' own themes haven't been tried.
 - The lines of "How they parted", against a slow model on random games.
 - That history adds at most a fifth to a save, at 100 and 1,000 seasons.
-- That a visitor lands on the water, and on no other duck.
+- That a visitor lands on the water, and on no other duck. Also that its heart or cross is right by it and in sight, on all 14 routes at 13 widths, with the browser's usual size of text.
 - How many differences each kind of duck allows.
 - Heredity, that visitors are picked with even odds, that the eldest is the one who stands in, that an id isn't used again once its duck has flown off, and that a reload doesn't change your luck.
 - The forecast, and whether the advice is good. A player who follows it, and favors the ducks that differ most, has completed the ring on every seed that was tried.

@@ -125,8 +125,22 @@ fn landing(visit: Encounter) -> Point { guest_spot(visit.to, visit.from) }
 
 pub const answer_radius = 14.0
 
+// How far a visitor's heart or cross is toward the shore from it, and how far up. It's overhead
+// unless a signpost or a badge is, as they are on a narrow map, where they take up far more of it.
+table answer_offset(to: Place, from: Place) -> (F64, F64) {
+  :home                       | _                           => (45.0, 30.0)
+  :willow_pool or :alder_tarn | _                           => (45.0, 16.0)
+  :reed_marsh or :lily_mere   | :willow_pool or :alder_tarn => (28.0, 56.0)
+  :west_end or :east_end      | :reed_marsh or :lily_mere   => (45.0, 16.0)
+  _                           | _                           => (0.0, 56.0)
+}
+
 // Where the heart or cross goes, for a visitor that has landed.
-pub fn answer_spot(visit: Encounter) -> Point { landing(visit).moved(0.0, -56.0) }
+pub fn answer_spot(visit: Encounter) -> Point {
+  (out, up) = answer_offset(visit.to, visit.from)
+  spot = landing(visit)
+  spot.moved(if spot.x > center(visit.to).x { out } else { -out }, -up)
+}
 
 pub fn send_visitors(edit cues: List<Cue>, round: Round) {
   // Every visitor is on the map, and only where it courts.

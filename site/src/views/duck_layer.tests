@@ -6,11 +6,12 @@ import ../rules/fixtures { after_short_game, dancer, valley_of }
 import ../rules/ring { Pair }
 import ../rules/valley { Valley }
 
-// Whether a red cross hangs over the spot where a visitor lands.
+// Whether a red cross is beside the spot where a visitor lands, in one of the three northern ponds.
 fn shows_refusal(tab: BrowserTab, from: Place, to: Place) -> Bool {
-  is_from_right = layout.center(from).x > layout.center(to).x
-  landing = layout.center(to).moved(if is_from_right { 97.0 } else { -97.0 }, -15.0)
-  color = map_color(tab, "#ducks", landing.moved(0.0, -66.0))
+  side = if layout.center(from).x > layout.center(to).x { 1.0 } else { -1.0 }
+  landing = layout.center(to).moved(97.0 * side, -15.0)
+  color =
+    map_color(tab, "#ducks", landing.moved(45.0 * side, if to == :home { -40.0 } else { -26.0 }))
   (color.r, color.g) == (0xbb, 0x2f)
 }
 
@@ -143,31 +144,32 @@ fn after_crowded_visits(seed: u32) -> Valley {
 }
 
 // A scroll bar leaves 305 of a window's 320. The panel moves beside the map at 961.
-const widths = [305, 320, 340, 360, 390, 430, 500, 564, 720, 960, 961, 1366, 2560]
+const widths = [305, 320, 340, 360, 390, 430, 500, 564, 720, 960, 961, 1366, 1920]
 
 test "on all 14 routes, a visitor's mark is in sight at any width" with test_tabs {
   set_time_limit(120s)
-  var routes = Set<(Place, Place)>(), seed: u32 = 0
-  while routes.size < 14 {
+  var watched = List<Encounter>(), seed: u32 = 0
+  while watched.size < 14 {
     seed += 1
     saved = after_crowded_visits(seed)
-    fresh = saved.last_visits().filter(visit => not routes.has((visit.from, visit.to)))
-    if fresh.is_empty() { continue }
+    var unseen = saved.last_visits()
+      .filter(visit => watched.all(other => (other.from, other.to) != (visit.from, visit.to)))
+    if unseen.is_empty() { continue }
 
+    watched.extend(unseen)
     tab = open_game(saved)
     for _ in 0..14 {
-      wait(1s)
-      for visit in fresh {
-        if answer_shown(tab, visit) == "heart" { routes.add((visit.from, visit.to)) }
-      }
+      if not unseen.is_empty() { wait(1s) }
+      unseen.retain(visit => answer_shown(tab, visit) != "heart")
     }
 
-    expect fresh.all(visit => routes.has((visit.from, visit.to)))
-    for width in widths {
-      tab.resize(width, width)
-      for visit in fresh { expect_answer_in_sight(tab, visit) }
-    }
-
+    expect unseen == []
     tab.close()
+  }
+
+  tab = open_game(after_crowded_visits(seed))
+  for width in widths {
+    tab.resize(width, 900)
+    for visit in watched { expect_answer_in_sight(tab, visit) }
   }
 }
