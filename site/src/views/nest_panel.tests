@@ -2,7 +2,7 @@ import json
 import test_tabs { BrowserTab, css, open_tab, wait }
 import ../art/point { at }
 import ../helpers { click_map, open_game, tiles_in }
-import ../rules/fixtures { dancer, valley_of }
+import ../rules/fixtures { after_short_game, dancer, valley_of }
 import ../rules/ring { Pair }
 
 with test_tabs
@@ -101,4 +101,41 @@ test "a double click settles one brood" {
   for name in clutch[..2] { tab.click(name) }
   tab.double_click("Settle them in Willow Pool")
   expect tab.texts(css("#season")) == ["Season 2"]
+}
+
+const too_many = "A brood has at most 3 ducklings. Put one back first."
+const too_far = "Reed Marsh is too far for a brood from Home Pond."
+
+// Pip and Mabel's clutch in the first valley, with a full brood chosen.
+fn choose_full_brood(width: Int, height: Int) -> BrowserTab {
+  tab = open_game(after_short_game(seasons: 0))
+  tab.resize(width, height)
+  for target in ["Pip", "Mabel", "Hatch their clutch", "Fern", "Gus", "Hazel"] { tab.click(target) }
+  tab
+}
+
+// It's the only one, it's where a screen reader listens, and the whole of it is in the window.
+fn expect_reminder(tab: BrowserTab, text: Str, width: Int, height: Int) {
+  expect tab.texts(css("[aria-live] .toast > span")) == [text]
+  box = tab.bounding_box(css(".toast"))
+  expect 0.0 <= box.x <= F64(width) - box.width and 0.0 <= box.y <= F64(height) - box.height
+}
+
+test "on a phone, a fourth duckling gets one reminder, and the brood can be settled at once" {
+  tab = choose_full_brood(390, 664)
+  tab.scroll_by("Hazel", 0.0, 2000.0)
+  for _ in 0..3 { tab.tap("Basil") }
+  expect_reminder(tab, too_many, 390, 664)
+  expect tab.texts(css(".duck[aria-pressed=true] .name")) == ["Fern", "Gus", "Hazel"]
+  tab.tap("Settle them in Willow Pool")
+  expect tab.texts(css("#season, #step-title")) == ["Season 2", "Willow Pool"]
+}
+
+test "on a phone, a pond that's too far gets one reminder, and the destination stays" {
+  tab = choose_full_brood(390, 664)
+  tab.scroll_by("Hazel", 0.0, -2000.0)
+  for _ in 0..3 { tab.tap("Reed Marsh") }
+  expect_reminder(tab, too_far, 390, 664)
+  expect tab.texts(css(".signpost[aria-pressed=true]")) == ["Willow Pool"]
+  expect tab.is_enabled("Settle them in Willow Pool")
 }
