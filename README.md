@@ -59,6 +59,7 @@ Where the brief is silent, this page decides:
 - When the browser has reset its graphics, every picture comes back by itself, in the look back and in dialogs too. A reset changes no game, lets go of nothing that's chosen, and doesn't start a dance over.
 - In high-contrast mode, whatever is chosen takes the theme's own colors for a selection. Its words and moves need a contrast of at least 4.5 to 1.
 - A visitor's heart or cross is over it, or beside it where a signpost or a badge would be in the way on a phone. It's clear of them all at any width from 320 up.
+- One reminder shows at a time, for a brood that's too large or a pond that's too far, and each try announces it afresh. On a phone it lies over the advice, or at the window's edge if that's out of view, and a tap goes through all of it but its ×. It goes after five seconds, or with the clutch, and doesn't show over a dialog or the look back.
 
 **Changing how particular the ducks are**
 
@@ -172,6 +173,7 @@ A saved game is checked as it's read: seven ponds of at most five ducks, routine
 - The "Change" dialog, by keyboard, on a phone and with a second tab, and that the page follows a change. Also the advice's words, that replays, past maps and the chart keep their own numbers, and a save from before changes.
 - That each picture comes back after Chromium's GPU process is restarted, with the right ribbons, even if a season ends meanwhile.
 - That what's chosen has that contrast, and stands out from what isn't, in Chromium's light and dark forced colors. Windows' own themes haven't been tried.
+- That there's one reminder, in sight and in the way of no choice, at five sizes of window. It's in a live region, but no screen reader has been tried.
 - The lines of "How they parted", against a slow model on random games.
 - That history adds at most a fifth to a save, at 100 and 1,000 seasons.
 - That a visitor lands on the water, and on no other duck. Also that its heart or cross is right by it and in sight, on all 14 routes at 13 widths, with the browser's usual size of text.

@@ -1,7 +1,6 @@
 // The page: the valley on one side, and the season's next step on the other.
 import icons { Icon }
 import widgets/dialog
-import widgets/toasts
 import widgets/tooltips
 import ./game
 import ./looking_back
@@ -19,6 +18,7 @@ import ./views/nest_panel { NestPanel }
 import ./views/new_valley { NewValley }
 import ./views/notebook { Notebook }
 import ./views/pond_panel { PondPanel }
+import ./views/reminder { Reminder }
 import ./views/replay { ReplayDialog }
 import ./views/valley_map { ValleyMap }
 
@@ -93,7 +93,7 @@ view Page() {
   <FamilyDialog/>
   <tooltips.Tooltips/>
   <dialog.ConfirmDialog/>
-  <toasts.ToastList/>
+  <Reminder/>
 }
 
 view Present() {

@@ -46,13 +46,21 @@ fn suggested_destination() -> Place {
   nursery.destinations().first_where(place => @current.ring.ducks(place).is_empty()) else nursery
 }
 
+// Says why a choice can't be made. A toast with a button goes when its action is stopped, so each
+// reminder takes the place of the last.
+pub action remind(text: Text) {
+  restart if running
+
+  _ = await toasts.show_with_button(text, "OK", duration: 5s)
+}
+
 // Opens a pond, or while there's a nest, makes it the brood's destination.
 pub fn choose_pond(place: Place) {
   if @current.nest is some(nest) {
     if nest.to.can_send_to(place) {
       @chosen_destination = place
     } else {
-      toasts.show("{place.title} is too far for a brood from {nest.to.title}.")
+      remind("{place.title} is too far for a brood from {nest.to.title}.")
     }
 
     return
@@ -95,7 +103,7 @@ pub fn toggle_duckling(duckling: Duck) {
   } else if @brood.size < largest_brood {
     @brood.push(duckling)
   } else {
-    toasts.show("A brood has at most {largest_brood} ducklings. Put one back first.")
+    remind("A brood has at most {largest_brood} ducklings. Put one back first.")
   }
 }
 
@@ -168,4 +176,5 @@ fn forget_choices() {
   @suitors = []
   @brood = []
   @chosen_destination = none
+  remind.stop()
 }

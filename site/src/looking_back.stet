@@ -34,6 +34,7 @@ pub fn go_to(wanted: Int) { @chosen = wanted }
 pub fn start() {
   @is_on = true
   @chosen = @past.last_season()
+  game.remind.stop()
   Window.focus("past-season")
 }
 
