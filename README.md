@@ -60,6 +60,7 @@ Where the brief is silent, this page decides:
 - In high-contrast mode, whatever is chosen takes the theme's own colors for a selection. Its words and moves need a contrast of at least 4.5 to 1.
 - A visitor's heart or cross is over it, or beside it where a signpost or a badge would be in the way on a phone. It's clear of them all at any width from 320 up.
 - One reminder shows at a time, for a brood that's too large or a pond that's too far, and each try announces it afresh. On a phone it lies over the advice, or at the window's edge if that's out of view, and a tap goes through all of it but its ×. It goes after five seconds, or with the clutch, and doesn't show over a dialog or the look back.
+- Whichever button Tab or Shift+Tab reaches in the panel comes wholly into sight.
 
 **Changing how particular the ducks are**
 
@@ -168,7 +169,7 @@ A saved game is checked as it's read: seven ponds of at most five ducks, routine
 ## What's only tested
 
 - What the page shows. For all four temperaments, tests read back the ribbons, badges and goals in every season of a whole game, the finale's row of ducks, and the marks in a notebook's replays. The lists, and a whole game played by clicks, are tested with choosy ducks.
-- That choosing two ducks who refuse, in the list or on the map, puts them in the notebook. Also reloading, a second tab, a damaged save, a phone's width, and where the focus goes after a dialog.
+- That choosing two ducks who refuse, in the list or on the map, puts them in the notebook. Also reloading, a second tab, a damaged save, a phone's width, where the focus goes after a dialog, and that it's in sight in each panel, at six sizes of window.
 - What the look back, the chart, the families and the lines show, for each case of their ticket. Past maps are read back for all four temperaments. Also a second tab, the keyboard, a phone's width, and a save that the page wrote before it had a history.
 - The "Change" dialog, by keyboard, on a phone and with a second tab, and that the page follows a change. Also the advice's words, that replays, past maps and the chart keep their own numbers, and a save from before changes.
 - That each picture comes back after Chromium's GPU process is restarted, with the right ribbons, even if a season ends meanwhile.

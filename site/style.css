@@ -34,6 +34,9 @@ h2 { font-family: var(--font-heading); }
 .step > footer { position: sticky; bottom: 0; display: flex; gap: 0.5rem; background: var(--sheet); }
 .step > footer .primary { flex: 1; }
 
+/* So any other button that takes the focus has to scroll clear of it, with room for its ring. */
+.step:has(> footer) > :not(footer) button { scroll-margin-block: 0.5rem 3.5rem; }
+
 /* Stet's look keeps a high-contrast theme from replacing the colors of a pressed button. So whatever
    is chosen drops its own, in any view, and takes the theme's pair for a selection. */
 @media (forced-colors: active) {
