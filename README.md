@@ -26,6 +26,17 @@ The brief left these open, and the owner has settled them.
 - **A valley with no willing pair is lost, unless allowing more differences gives it one.** A season only passes with a clutch, so visitors can't rescue it.
 - **A crash may lose the last moves.** A browser that's killed may forget a minute of play.
 
+## Limits
+
+The reviews found these, and the owner has settled that they stay.
+
+- A save that was set aside isn't offered back.
+- When storage is full, play goes on under a warning, and a reload loses what wasn't saved.
+- A save that's damaged while the page is open gets the usual warning, though the valley on screen plays on.
+- The advice for a complete ring that has been won only says so, even if no pond has a pair.
+- A refusal that's repeated in a season keeps its first number in the notebook, even after a change.
+- In "How they parted", Tab may skip part of a very long line, and "Back" returns to the top.
+
 ## The rules
 
 From [SPEC.md](SPEC.md):
