@@ -103,12 +103,17 @@ async function expectToComeBack(tab, what, { resets = 1 } = {}) {
   }
 }
 
-await inChromium(accelerated, async (tab) => {
-  // The ducks then keep still, so two pictures of the map can be compared.
-  await tab.emulate({ "prefers-reduced-motion": "reduce" });
-  await tab.resize(1000, 600);
-  await tab.ask(addReaders);
+function inFirstValley(steps) {
+  return inChromium(accelerated, async (tab) => {
+    // The ducks then keep still, so two pictures of the map can be compared.
+    await tab.emulate({ "prefers-reduced-motion": "reduce" });
+    await tab.resize(1000, 600);
+    await tab.ask(addReaders);
+    await steps(tab);
+  });
+}
 
+async function resetInPondAndLookBack(tab) {
   await playSeason(tab, 1);
   await tab.press("Home Pond", "Wren", "Pip");
   await expectToComeBack(tab, "a pond with a finished courtship", { resets: 2 });
@@ -116,14 +121,8 @@ await inChromium(accelerated, async (tab) => {
   assert.deepEqual(await tab.texts(".trail"), ["11"]);
   assert.deepEqual(await tab.texts(".duck[aria-pressed=true] .name"), ["Pip", "Wren"]);
 
-  // A link that's made while the graphics are out is there when they're back.
   await tab.press("Wren", "Pip");
-  await chooseBrood(tab, 2);
-  await resetGraphics(tab, { whileLost: "Settle them in Alder Tarn" });
-  await tab.until("nothing is blank", () => isAllPainted(tab));
-  assert.deepEqual(await ribbons(tab), ["Willow Pool", "Home Pond"]);
-
-  for (const season of [3, 4, 5]) await playSeason(tab, season);
+  for (const season of [2, 3, 4, 5]) await playSeason(tab, season);
   await tab.press("Look back", "Previous season", "Previous season", "Reed Marsh");
   await expectToComeBack(tab, "the look back");
   assert.deepEqual(await ribbons(tab), ["Reed Marsh", "Willow Pool", "Home Pond"]);
@@ -131,11 +130,24 @@ await inChromium(accelerated, async (tab) => {
 
   await tab.press("Puck’s family");
   await expectToComeBack(tab, "a family");
+}
 
-  // These have the rest of the page's pictures.
-  await tab.press("Close", "Back to the game");
+async function resetInClutchAndFinale(tab) {
+  // A link that's made while the graphics are out is there when they're back.
+  await playSeason(tab, 1);
+  await chooseBrood(tab, 2);
+  await resetGraphics(tab, { whileLost: "Settle them in Alder Tarn" });
+  await tab.until("nothing is blank", () => isAllPainted(tab));
+  assert.deepEqual(await ribbons(tab), ["Willow Pool", "Home Pond"]);
+
+  for (const season of [3, 4, 5]) await playSeason(tab, season);
   await chooseBrood(tab, 6);
   await expectToComeBack(tab, "a clutch with a chosen brood");
   await tab.press("Settle them in Sunrise Bay", "How they parted");
   await expectToComeBack(tab, "the finale, under two family lines");
-});
+}
+
+// Most of the time goes in waiting for dances and visits, so these run side by side. Each closes its
+// browser before a failure is reported.
+const outcomes = await Promise.allSettled([resetInPondAndLookBack, resetInClutchAndFinale].map(inFirstValley));
+for (const { reason } of outcomes) if (reason) throw reason;
