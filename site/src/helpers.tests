@@ -20,6 +20,11 @@ pub fn open_save(save: Str) -> BrowserTab {
   tab
 }
 
+// Clicks these targets in turn.
+pub fn click_each(tab: BrowserTab, targets: [Text]) {
+  for target in targets { tab.click(target) }
+}
+
 fn map_scale(tab: BrowserTab) -> F64 { tab.bounding_box(css("#land")).width / 1000.0 }
 
 pub fn map_color(tab: BrowserTab, layer: Str, spot: Point) -> TestColor {

@@ -1,6 +1,6 @@
 import test_tabs { css }
-import ../helpers { open_game }
-import ../rules/fixtures { valley_of }
+import ../helpers { click_each, open_game }
+import ../rules/fixtures { after_short_game, valley_of }
 
 test "the coach leads to a break, and the brood is aimed across it" with test_tabs {
   tab = open_game(valley_of(["ssss", "bbbb bbbb", "bbbb", "bbbb", "bbbb", "bbbb", "bbbb"]))
@@ -29,4 +29,26 @@ test "the coach says so if a ring must last a season that no pair can end" with 
     "All three goals are met, but the ring must last the season. "
       + "No pond holds a willing pair. Use “Change” to allow more differences: 3 would do.",
   ]
+}
+
+test "a brood that's hatched against the advice is aimed at an empty neighbor, or else stays"
+    with test_tabs {
+  (ended, advised, pond, first, second, destination) = each(
+    (2, "Willow Pool", "Alder Tarn", "Moss", "Juno", "On to Lily Mere"),
+    (3, "Alder Tarn", "Willow Pool", "Gus", "Olive", "Stay in Willow Pool"),
+  )
+  tab = open_game(after_short_game(seasons: ended))
+  expect tab.has_text(css(".coach"), "Pair two ducks in {advised},")
+  click_each(tab, [pond, first, second, "Hatch their clutch"])
+  expect tab.texts(css(".destinations [aria-pressed=true]")) == [destination]
+}
+
+test "the coach leads from a pond with no pair to the one that can restock it" with test_tabs {
+  advice = "No two ducks in Willow Pool will pair. Send a brood from Home Pond to Willow Pool."
+  tab = open_game(valley_of(["", "", "bbbb ssss", "bbbb bbbb", "bbbb bbbb"]))
+  expect tab.texts(css(".coach p, .coach button")) == [advice]
+  tab.click("Willow Pool")
+  expect tab.texts(css(".coach p, .coach button")) == [advice, "Go to Home Pond"]
+  tab.click("Go to Home Pond")
+  expect tab.texts(css("#step-title")) == ["Home Pond"] and tab.is_focused(css("#step-title"))
 }

@@ -1,6 +1,6 @@
 import test_tabs { BoundingBox, BrowserTab, css, wait }
 import ../art/cues { answer_radius, answer_spot }
-import ../helpers { map_color, open_game }
+import ../helpers { click_each, go_to_season, map_color, open_game }
 import ../rules/encounter { Encounter }
 import ../rules/fixtures { after_short_game, dancer, valley_of }
 import ../rules/ring { Pair }
@@ -172,4 +172,37 @@ test "on all 14 routes, a visitor's mark is in sight at any width" with test_tab
     tab.resize(width, 900)
     for visit in watched { expect_answer_in_sight(tab, visit) }
   }
+}
+
+// Watches the middle of the strait for as long as a lap takes, and counts its lanes that are used.
+fn lanes_in_use(tab: BrowserTab) -> Int {
+  var used = Set<Int>()
+  for _ in 0..22 {
+    wait(1s)
+    for lane in [-20, 21] {
+      if map_color(tab, "#ducks", layout.strait.moved(0.0, F64(lane))).a == 255 { used.add(lane) }
+    }
+  }
+
+  used.size
+}
+
+test "the two ends only file past each other once the ring is won" with test_tabs {
+  set_time_limit(120s)
+  ponds = [
+    "bbbb bbbb", "bbbb bbbb", "bbbs bbbs", "bbss bbss", "bsss bsss", "ssss ssss", "ssss ssss",
+  ]
+  tab = open_game(valley_of(ponds, temperament: :smitten))
+  click_each(tab, ["Change", css("dialog strong", text: "choosy"), "Confirm"])
+  expect tab.count(css(".goals .met")) == 3 and lanes_in_use(tab) == 0
+
+  click_each(tab, ["Sunset Bay", "Pip", "Mabel", "Hatch their clutch", "Keep none", "Let them go"])
+  tab.click("Watch them swim")
+  wait(14s)
+  expect lanes_in_use(tab) == 2
+
+  tab.click("Look back")
+  expect tab.texts(css("#past-title")) == ["End of season 1"] and lanes_in_use(tab) == 2
+  go_to_season(tab, 0)
+  expect lanes_in_use(tab) == 0
 }

@@ -1,7 +1,8 @@
 import test_tabs { BrowserTab, css, open_tab, wait }
 import ../art/point { at }
 import ../helpers {
-  click_map, click_through_season, expect_map, go_to_season, map_color, open_game, open_save,
+  click_each, click_map, click_through_season, expect_map, go_to_season, map_color, open_game,
+  open_save,
 }
 import ../rules/fixtures {
   after_short_game, follow_advice, limits, older_save, pair_named, play_on, valley_of,
@@ -137,6 +138,27 @@ test "the seasons can be stepped through and played by keyboard, and stop at eit
   expect title(tab) == "End of season 2" and tab.is_focused("Play")
   tab.press("escape")
   expect tab.texts(css("#season")) == ["Season 3"] and tab.is_focused(css("#look-back"))
+}
+
+test "the seasons wait while a replay is open, and the next then takes its full time" {
+  tab = open_game(after_short_game(seasons: 3))
+  click_each(tab, ["Look back", "Play"])
+  wait(2s)
+  tab.click("Willow Pool and Home Pond are linked")
+  wait(5s)
+  expect title(tab) == "End of season 1"
+  tab.click("Close")
+  wait(1400ms)
+  expect title(tab) == "End of season 1"
+  wait(200ms)
+  expect title(tab) == "End of season 2"
+}
+
+test "the seasons play on behind the notebook and the guide" {
+  tab = open_game(after_short_game(seasons: 3))
+  click_each(tab, ["Look back", "Play", each("Notebook", "How to play")])
+  wait(2s)
+  expect tab.count(css("dialog")) == 1 and title(tab) == "End of season 1"
 }
 
 test "the seasons follow the slider while it's dragged, and its arrow keys" {

@@ -1,7 +1,7 @@
 import test_tabs { BrowserTab, css, open_tab, wait }
 import ../art/point { at }
-import ../helpers { click_map, expect_refusal, open_game }
-import ../rules/fixtures { follow_advice, limits, pair_named, valley_of }
+import ../helpers { click_each, click_map, expect_refusal, open_game }
+import ../rules/fixtures { after_short_game, follow_advice, limits, pair_named, valley_of }
 
 with test_tabs
 
@@ -46,6 +46,14 @@ test "an empty notebook says so" {
   tab = open_game(valley_of(["", "", "", "bbbb"]))
   tab.click("Notebook")
   expect tab.is_visible("Nobody has courted yet.")
+}
+
+test "a notebook with no refusals says so when it's asked for just those" {
+  tab = open_game(after_short_game(seasons: 0))
+  click_each(tab, ["Pip", "Mabel", "Hatch their clutch", "Notebook"])
+  expect tab.texts(css(".entries span")) == ["Pip and Mabel hatched a clutch"]
+  tab.click("Only refusals")
+  expect tab.count(css(".entries li")) == 0 and tab.is_visible("Nobody has been refused yet.")
 }
 
 // Each entry's headline and setting, with the latest first.

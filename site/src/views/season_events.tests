@@ -1,5 +1,5 @@
 import test_tabs { BrowserTab, css }
-import ../helpers { expect_refusal, go_to_season, open_game, open_save }
+import ../helpers { click_each, expect_refusal, go_to_season, open_game, open_save }
 import ../rules/fixtures { after_short_game, older_save, pair_named, play_on, valley_of }
 
 with test_tabs
@@ -85,4 +85,18 @@ test "a change is told in its own season, with the link that it broke" {
     "None of the clutch were kept.",
     "The link between Willow Pool and Home Pond was broken.",
   ]
+}
+
+test "two ends that meet as strangers are in the forecast, but no link is told as broken" {
+  tab = open_game(after_short_game(seasons: 5))
+  click_each(tab, ["Lily Mere", "Wilf", "Zia", "Hatch their clutch", "Lupin", "Midge", "Opal"])
+  expect tab.texts(css(".forecast")) == [
+    "This links Lily Mere and Sunrise Bay. "
+      + "This makes the two ends strangers, unless a visitor undoes it.",
+  ]
+
+  click_each(tab, ["Settle them in Sunrise Bay", "Watch them swim", "Look back"])
+  expect tab.texts(css("#past-title")) == ["End of season 6"]
+  expect outcome(tab).filter(line => line.contains("link"))
+    == ["The link between Lily Mere and Sunrise Bay was made."]
 }
