@@ -36,3 +36,15 @@ pub fn Encounter.repeats(self, earlier: Encounter) -> Bool {
 pub fn Encounter.is_fair(self, temperament: Temperament) -> Bool {
   @is_refusal() == not will_pair(@pair.first, @pair.second, temperament)
 }
+
+// When some courtships take place, and the temperament that they go by.
+pub data Occasion { season: Int, temperament: Temperament, changed_to: Temperament? }
+
+pub fn Occasion.note(self, from: Place, to: Place, pair: Pair, ducklings: [Duck]) -> Encounter {
+  Encounter { season: @season, from, to, pair, ducklings, changed_to: @changed_to }
+}
+
+// Whether an entry is noted as of this occasion, and kept the pairing rule then.
+pub spec fn Occasion.governs(self, entry: Encounter) -> Bool {
+  entry.season == @season and entry.changed_to == @changed_to and entry.is_fair(@temperament)
+}

@@ -2,14 +2,15 @@
 import json { Json }
 import random { Rng }
 import ./duck { Duck, Temperament, will_pair }
-import ./encounter { Encounter }
+import ./encounter { Encounter, Occasion }
 import ./heredity
 import ./history { Ending, History }
-import ./place { Place, are_neighbors }
+import ./place { Place }
 import ./ring { Pair, Ring, are_distinct, five_youngest }
 import ./routine { Routine }
 import ./visit_specs { are_visits_of, follows, left_in, living_after, were_residents }
-import ./visitors { Visit, settled_borders }
+import ./visitors { settled_borders }
+import ./visits
 
 // It takes two to found a pond.
 pub const smallest_brood = 2
@@ -106,10 +107,10 @@ pub fn Valley.temperament_of(self, entry: Encounter) -> Temperament {
   entry.went_by(@first_temperament())
 }
 
-// The notebook's entry for a courtship that takes place now.
-fn Valley.encounter(self, from: Place, to: Place, pair: Pair, ducklings: [Duck]) -> Encounter {
+// When a courtship would take place now, and by which temperament.
+fn Valley.occasion(self) -> Occasion {
   changed_to = if @changed_from is none { none } else { some(@temperament) }
-  Encounter { season: @season, from, to, pair, ducklings, changed_to }
+  Occasion { season: @season, temperament: @temperament, changed_to }
 }
 
 // Whether the later notebook still has all of the earlier one.
@@ -252,7 +253,7 @@ pub fn Valley.court(edit self, place: Place, pair: Pair) {
   claim @carries_on_from(old self)
 
   if not @can_court(place, pair) { return }
-  var entry = @encounter(place, place, pair, [])
+  var entry = @occasion().note(place, place, pair, [])
   if will_pair(pair.first, pair.second, @temperament) {
     entry.ducklings = @clutch_of(pair)
     @hatched += entry.ducklings.size
@@ -333,7 +334,7 @@ pub fn Valley.release(edit self) {
   @end_season([], nursery)
 }
 
-// The history is put aside while the ponds change, and is then given the whole season at once.
+// The brood settles, the visitors fly, the ring is judged, and the history gains the season.
 fn Valley.end_season(edit self, kept: [Size], pond: Place) {
   proved require @nest is not none and @brood(kept).size <= largest_brood
   claim @is_a_season_after(old self) and @carries_on_from(old self)
@@ -344,25 +345,41 @@ fn Valley.end_season(edit self, kept: [Size], pond: Place) {
       and left_in(place, @noted_since(old self)).size <= 2
   }
 
+  // Every planned visit is received and noted, in turn, and its ducks live in their ponds then.
+  claim any visitors.plan(ponds, _) returned planned {
+    follows(@noted_since(old self), planned)
+      and were_residents(@noted_since(old self), ponds)
+      and every place: Place {
+        brood = if place == pond { (old @brood(kept))[..] } else { [] }
+        ponds.ducks(place) == five_youngest((old @ring).ducks(place) + brood)
+      }
+  }
+
   // The history has the very brood that was kept, and the pond that it went to.
   claim @history().endings.last() is some(ending)
     and ending.pond == pond
     and ending.brood(@notebook) == old @brood(kept)
   claim @past_temperaments().last() == @temperament
 
-  var past = @history()
-  nest_at = @notebook.size - 1
-  @recorded = none
-  @ring.admit(pond, @brood(kept))
+  // A method can only be called while the valley's claims hold, so these come before it changes.
+  var past = @history(), rng = @luck()
+  (settlers, occasion) = (@brood(kept), @occasion())
+
+  @ring.admit(pond, settlers)
   @nest = none
-  @see_season_out()
-  ending = Ending { nest_at, visits: @notebook.size - 1 - nest_at, pond, kept }
-  prove ending.brood(@notebook) == old @brood(kept)
+  planned_visits = visitors.plan(@ring, edit rng)
+  noted = visits.receive_all(planned_visits, edit @ring, edit @hatched, occasion, edit rng)
+  ending = Ending { nest_at: @notebook.size - 1, visits: noted.size, pond, kept }
+  @notebook.extend(noted)
+  if @completed_in is none and @ring.is_complete(@temperament) { @completed_in = @season }
+  @season += 1
+
+  prove ending.brood(@notebook) == settlers
   prove every place: Place {
     @ring.ducks(place) == five_youngest(
       (old @ring).ducks(place)
-        + (if place == pond { (old @brood(kept))[..] } else { [] })
-        + left_in(place, @noted_since(old self))
+        + (if place == pond { settlers[..] } else { [] })
+        + left_in(place, noted)
     )
   }
 
@@ -374,29 +391,6 @@ fn Valley.end_season(edit self, kept: [Size], pond: Place) {
   past.endings.push(ending)
   proof history.still_accounts_for(old @history(), old @notebook, old @ring, past, @notebook, @ring)
   @recorded = past
-}
-
-// The visitors fly, the ring is judged, and the next season begins.
-fn Valley.see_season_out(edit self) {
-  proved require @nest is none and @recorded is none and @season <= @notebook.size
-  claim @is_a_season_after(old self)
-  claim every entry in @noted_since(old self) { @temperament_of(entry) == @temperament }
-
-  // Every planned visit is received and noted, in turn.
-  claim any visitors.plan(ponds, _) returned planned {
-    ponds == old @ring and follows(@noted_since(old self), planned)
-  }
-
-  claim were_residents(@noted_since(old self), old @ring)
-  claim every pond: Place {
-    @ring.ducks(pond) == living_after(@noted_since(old self), old @ring, pond)
-      and left_in(pond, @noted_since(old self)).size <= 2
-  }
-
-  var rng = @luck()
-  @receive_all(visitors.plan(@ring, edit rng), edit rng)
-  if @completed_in is none and @ring.is_complete(@temperament) { @completed_in = @season }
-  @season += 1
 }
 
 // However a season ends, its visitors fly, and only then is the ring judged.
@@ -417,74 +411,6 @@ spec fn Valley.is_a_season_after(self, earlier: Valley) -> Bool {
 
 spec fn Valley.noted_since(self, earlier: Valley) -> [Encounter] {
   @notebook[earlier.notebook.size..]
-}
-
-fn Valley.receive_all(edit self, planned: [Visit], edit rng: Rng) {
-  proved require @nest is none and @recorded is none
-  proved require every visit in planned {
-    are_neighbors(visit.from, visit.to)
-      and not @ring.ducks(visit.from).is_empty()
-      and not @ring.ducks(visit.to).is_empty()
-  }
-
-  claim keeps(@notebook, old @notebook) and follows(@noted_since(old self), planned)
-  claim are_visits_of(@noted_since(old self), @season)
-  claim every entry in @noted_since(old self) { @temperament_of(entry) == @temperament }
-  claim were_residents(@noted_since(old self), old @ring)
-  claim every pond: Place {
-    @ring.ducks(pond) == living_after(@noted_since(old self), old @ring, pond)
-      and left_in(pond, @noted_since(old self)).size <= planned.count(visit => visit.to == pond)
-  }
-
-  spec var noted: [Encounter] = []
-  for done, visit in planned {
-    invariant @notebook == old @notebook + noted and follows(noted, planned[..done])
-    invariant every pond: Place { @ring.ducks(pond) == living_after(noted, old @ring, pond) }
-    invariant were_residents(noted, old @ring)
-    invariant every pond: Place {
-      left_in(pond, noted).size <= planned[..done].count(earlier => earlier.to == pond)
-    }
-
-    @receive(visit, edit rng)
-    spec entry = @notebook[@notebook.size - 1]
-    proof visit_specs.one_more_visit(noted, entry, old @ring)
-    spec noted = noted + [entry]
-  }
-}
-
-// A visitor that's accepted leaves one duckling behind, which is a plain blend of the two families.
-fn Valley.receive(edit self, visit: Visit, edit rng: Rng) {
-  proved require @nest is none and @recorded is none
-  proved require not @ring.ducks(visit.from).is_empty() and not @ring.ducks(visit.to).is_empty()
-  spec couple = visit.couple(old @ring)
-
-  // Every visit is noted, so no refusal is lost.
-  claim @notebook.last() is some(entry)
-    and @notebook == old @notebook + [entry]
-    and entry.pair == couple
-    and entry.from == visit.from
-    and entry.to == visit.to
-    and entry.season == @season
-    and @temperament_of(entry) == @temperament
-    and entry.ducklings.size <= 1
-    and @ring.ducks(visit.to) == five_youngest((old @ring).ducks(visit.to) + entry.ducklings)
-
-  // A stranger leaves no trace in any pond, and a visitor changes only the pond that it visits.
-  claim will_pair(couple.first, couple.second, @temperament) or @ring == old @ring
-  claim every pond: Place {
-    pond == visit.to or @ring.ducks(pond) == (old @ring).ducks(pond)
-  }
-
-  (from, to, pair) = (visit.from, visit.to, visit.couple(@ring))
-  var ducklings = List<Duck>()
-  if will_pair(pair.first, pair.second, @temperament) {
-    routine = heredity.blend(pair.first.routine, pair.second.routine, edit rng)
-    ducklings.push(Duck { id: @hatched, routine })
-    @hatched += 1
-    @ring.admit(to, ducklings)
-  }
-
-  @notebook.push(@encounter(from, to, pair, ducklings))
 }
 
 pub fn Valley.last_visits(self) -> List<Encounter> {
