@@ -48,3 +48,8 @@ pub fn Occasion.note(self, from: Place, to: Place, pair: Pair, ducklings: [Duck]
 pub spec fn Occasion.governs(self, entry: Encounter) -> Bool {
   entry.season == @season and entry.changed_to == @changed_to and entry.is_fair(@temperament)
 }
+
+// Whether the later notebook still has all of the earlier one.
+pub spec fn keeps(later: [Encounter], earlier: [Encounter]) -> Bool {
+  later.size >= earlier.size and later[..earlier.size] == earlier
+}

@@ -2,7 +2,7 @@
 // ponds that it began with and the brood that was kept each season. The rest is replayed.
 import json { Json }
 import ./duck { Duck }
-import ./encounter { Encounter }
+import ./encounter { Encounter, keeps }
 import ./place { Place }
 import ./ring { Ring, capacity, five_youngest }
 import ./visit_specs { left_in, living_after }
@@ -145,7 +145,7 @@ pub proof fn seasons_stay(
     and later.is_within(longer)
     and later.begins_with(past)
     and 0 <= ended <= past.endings.size
-  require longer.size >= notebook.size and longer[..notebook.size] == notebook
+  require keeps(longer, notebook)
   claim every pond: Place {
     later.living(longer, ended, pond) == past.living(notebook, ended, pond)
   }
@@ -173,7 +173,7 @@ pub proof fn still_accounts_for(
   spec ending = later.endings[past.endings.size]
 
   require ending.is_within(longer)
-  require longer.size >= notebook.size and longer[..notebook.size] == notebook
+  require keeps(longer, notebook)
   require every pond: Place {
     after.ducks(pond) == five_youngest(before.ducks(pond) + ending.newcomers(longer, pond))
   }

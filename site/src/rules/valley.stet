@@ -2,7 +2,7 @@
 import json { Json }
 import random { Rng }
 import ./duck { Duck, Temperament, will_pair }
-import ./encounter { Encounter, Occasion }
+import ./encounter { Encounter, Occasion, keeps }
 import ./heredity
 import ./history { Ending, History }
 import ./place { Place }
@@ -111,11 +111,6 @@ pub fn Valley.temperament_of(self, entry: Encounter) -> Temperament {
 fn Valley.occasion(self) -> Occasion {
   changed_to = if @changed_from is none { none } else { some(@temperament) }
   Occasion { season: @season, temperament: @temperament, changed_to }
-}
-
-// Whether the later notebook still has all of the earlier one.
-spec fn keeps(later: [Encounter], earlier: [Encounter]) -> Bool {
-  later.size >= earlier.size and later[..earlier.size] == earlier
 }
 
 // All that a player can do to a valley. A `nest` is the clutch that they were shown.
@@ -249,8 +244,7 @@ pub fn Valley.court(edit self, place: Place, pair: Pair) {
   // A refusal that's repeated in a season is noted once.
   claim @notebook.size <= old @notebook.size + 1
   claim if not is_willing and old @notes_refusal(place, pair) { identical(self, old self) }
-  claim keeps(@notebook, old @notebook) and @ring == old @ring and @season == old @season
-  claim @carries_on_from(old self)
+  claim @ring == old @ring and @season == old @season and @carries_on_from(old self)
 
   if not @can_court(place, pair) { return }
   var entry = @occasion().note(place, place, pair, [])
