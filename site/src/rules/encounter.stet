@@ -13,6 +13,7 @@ pub data Encounter {
   pair: Pair,
   ducklings: List<Duck>,
   // The temperament that it went by, unless that's the one that its valley began with.
+  // valley/temperament.stet says why it's kept this way.
   changed_to: Temperament? = none,
 }
 

@@ -13,7 +13,7 @@ import ./visit_specs { are_visits_of, follows, left_in, living_after, were_resid
 import ./visitors { settled_borders }
 import ./visits
 
-part valley/turns, valley/season_end, valley/past
+part valley/turns, valley/temperament, valley/season_end, valley/past
 
 // It takes two to found a pond.
 pub const smallest_brood = 2
@@ -31,8 +31,10 @@ pub type Valley {
   pub readonly completed_in: Int?,
   hatched: Size,
   // The temperament that the valley began with, while the ducks have another.
+  // valley/temperament.stet says why it's kept this way.
   changed_from: Temperament? = none,
-  // This is none until a season ends, in a new valley and in a save from before there was one.
+  // A new valley has no history until a season ends, and nor does a save from before there was one.
+  // So read it through `history()`.
   recorded: History? = none,
 }
   // Ducks have had ducklings exactly when the pairing rule allowed it at the time. A save is
@@ -102,16 +104,3 @@ fn numbered(routines: [Routine], first_id: Size) -> List<Duck> {
 fn Valley.luck(self) -> Rng { random.stream(@seed, @hatched + @season) }
 
 pub fn Valley.has_won(self) -> Bool { @completed_in is not none }
-
-pub fn Valley.first_temperament(self) -> Temperament { @changed_from else @temperament }
-
-// How particular the ducks were when this courtship took place.
-pub fn Valley.temperament_of(self, entry: Encounter) -> Temperament {
-  entry.went_by(@first_temperament())
-}
-
-// When a courtship would take place now, and by which temperament.
-fn Valley.occasion(self) -> Occasion {
-  changed_to = if @changed_from is none { none } else { some(@temperament) }
-  Occasion { season: @season, temperament: @temperament, changed_to }
-}

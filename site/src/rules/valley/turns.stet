@@ -1,5 +1,4 @@
-// All that a player can do to a valley. Each season they pair two ducks, and settle a brood from
-// their clutch.
+// The player's turns. Each season they pair two ducks, and settle a brood from their clutch.
 part of valley
 
 // All that a player can do to a valley. A `nest` is the clutch that they were shown.
@@ -57,27 +56,6 @@ pub fn Valley.play(edit self, turn: Turn) {
     :release(nest) => if @nest == nest { @release() }
     :change(chosen) => @change_temperament(chosen)
   }
-}
-
-// A waiting clutch rules this out, so a season always ends with the temperament of its nest.
-pub fn Valley.change_temperament(edit self, chosen: Temperament) {
-  claim if old @nest is not none or chosen == old @temperament {
-    identical(self, old self)
-  } else {
-    @temperament == chosen
-  }
-
-  // It moves no duck, alters no routine, passes no season, and neither wins nor undoes a win.
-  claim @ring == old @ring and @season == old @season and @completed_in == old @completed_in
-  claim @nest == old @nest and @notebook == old @notebook and @carries_on_from(old self)
-
-  // Nor is it a way to try for a better clutch.
-  claim every pair: Pair { @clutch_of(pair) == (old self).clutch_of(pair) }
-
-  if @nest is not none or chosen == @temperament { return }
-  first = @first_temperament()
-  @temperament = chosen
-  @changed_from = if chosen == first { none } else { first }
 }
 
 pub fn Valley.can_court(self, place: Place, pair: Pair) -> Bool {
