@@ -1,7 +1,7 @@
 import json
 import test_tabs { TestColor, css, wait }
 import ./art/point { at }
-import ./helpers { click_map, map_color, open_game, tiles_in }
+import ./helpers { click_each, click_map, map_color, open_game, press_each, tiles_in }
 import ./rules/fixtures { dancer, valley_of }
 import ./rules/ring { Pair }
 
@@ -32,7 +32,7 @@ test "a pond lists its ducks, their routines and how far they are from the other
 
 test "a third duck takes the second one's place, and opening another pond lets both go" {
   tab = open_game(valley_of(two_ponds))
-  for name in ["Mabel", "Otto", "Wren"] { tab.click(name) }
+  click_each(tab, ["Mabel", "Otto", "Wren"])
   expect tab.texts(css(".duck[aria-pressed=true]")) == ["Mabel", "Wren"]
   tab.click("Mabel")
   expect tab.texts(css(".duck[aria-pressed=true]")) == ["Wren"]
@@ -52,13 +52,10 @@ test "a duck is drawn in its own pond, and can be chosen there" {
 
 test "a new valley starts afresh with the chosen rule, unless the player backs out" {
   tab = open_game(valley_of(two_ponds))
-  for target in ["Willow Pool", "Pip", "New valley", "Stay here"] { tab.click(target) }
+  click_each(tab, ["Willow Pool", "Pip", "New valley", "Stay here"])
   expect tab.texts(css(".duck[aria-pressed=true] .name")) == ["Pip"]
 
-  for target in ["New valley", css("dialog button", showing: "Up to 1"), "Start over"] {
-    tab.click(target)
-  }
-
+  click_each(tab, ["New valley", css("dialog button", showing: "Up to 1"), "Start over"])
   expect tab.texts(css("#rule, #step-title"))
     == ["Ducks pair with up to 1 difference.", "Home Pond"]
   expect tab.count(css(".duck[aria-pressed=false]")) == 4 and tab.count(css(".trail")) == 0
@@ -100,7 +97,7 @@ test "the player is told of a save that can't be read, and it's kept when they p
   expect tab.texts(css("aside [role=alert]"))
     == ["Your saved valley couldn’t be read, so this is a new one."]
 
-  for target in ["Pip", "Otto", "Hatch their clutch"] { tab.click(target) }
+  click_each(tab, ["Pip", "Otto", "Hatch their clutch"])
   expect tab.count(css("aside [role=alert]")) == 0
   expect tab.stored(:local, "valley.unread") == "nonsense"
 }
@@ -124,7 +121,7 @@ test "clicking at random breaks nothing" {
 
 test "ducks that were chosen are let go when another tab plays on" {
   tab = open_game(valley_of(two_ponds))
-  for name in ["Mabel", "Otto"] { tab.click(name) }
+  click_each(tab, ["Mabel", "Otto"])
   expect tab.count(css(".verdict")) == 1
   tab.store(:local, "valley", json.encode(valley_of(["", "", "", "ssss ssss"])))
   wait(200ms)
@@ -133,25 +130,30 @@ test "ducks that were chosen are let go when another tab plays on" {
 
 test "something has the focus after each way into and out of a dialog" {
   set_time_limit(120s)
-  to_finale = "Wren, Basil, Hatch their clutch, Keep none, Let them go"
-  presses = each(
-    "How to play, escape",
-    "Notebook, Put it away",
-    "New valley, Stay here",
-    "New valley, Start over",
-    "Wren, Basil, Hatch their clutch, Keep none, Cancel",
-    "Wren, Basil, Hatch their clutch, Notebook, Replay: Wren and Basil hatched a clutch, Close, escape",
-    "{to_finale}, escape",
-    "{to_finale}, Try another valley, Stay here",
-    "{to_finale}, Try another valley, Start over",
-    "{to_finale}, escape, See your ring, Watch them swim",
-    "{to_finale}, escape, See your ring, Try another valley, Start over",
+  to_finale: List<Text> = ["Wren", "Basil", "Hatch their clutch", "Keep none", "Let them go"]
+  targets: List<Text> = each(
+    ["How to play", "escape"],
+    ["Notebook", "Put it away"],
+    ["New valley", "Stay here"],
+    ["New valley", "Start over"],
+    ["Wren", "Basil", "Hatch their clutch", "Keep none", "Cancel"],
+    [
+      "Wren",
+      "Basil",
+      "Hatch their clutch",
+      "Notebook",
+      "Replay: Wren and Basil hatched a clutch",
+      "Close",
+      "escape",
+    ],
+    to_finale + ["escape"],
+    to_finale + ["Try another valley", "Stay here"],
+    to_finale + ["Try another valley", "Start over"],
+    to_finale + ["escape", "See your ring", "Watch them swim"],
+    to_finale + ["escape", "See your ring", "Try another valley", "Start over"],
   )
 
   tab = open_game(valley_of(["bbbb", "bbbs", "bbbs", "bbss bbss", "bsss", "bsss", "ssss"]))
-  for target in presses.split_text(", ") {
-    if target == "escape" { tab.press(target) } else { tab.press_in(target, "enter") }
-  }
-
+  press_each(tab, targets)
   expect tab.count(css("dialog")) == 0 and tab.count(css(":focus")) == 1
 }

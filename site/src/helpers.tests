@@ -25,6 +25,13 @@ pub fn click_each(tab: BrowserTab, targets: [Text]) {
   for target in targets { tab.click(target) }
 }
 
+// Presses these buttons in turn by keyboard. "escape" stands for that key.
+pub fn press_each(tab: BrowserTab, targets: [Text]) {
+  for target in targets {
+    if target == "escape" { tab.press(target) } else { tab.press_in(target, "enter") }
+  }
+}
+
 fn map_scale(tab: BrowserTab) -> F64 { tab.bounding_box(css("#land")).width / 1000.0 }
 
 pub fn map_color(tab: BrowserTab, layer: Str, spot: Point) -> TestColor {

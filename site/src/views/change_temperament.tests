@@ -1,5 +1,5 @@
 import test_tabs { BrowserTab, css, open_tab, wait }
-import ../helpers { expect_map, open_game, ribbons, tiles_in }
+import ../helpers { click_each, expect_map, open_game, ribbons, tiles_in }
 import ../rules/fixtures { limits, valley_of }
 import ../rules/valley { Valley }
 
@@ -34,12 +34,11 @@ test "fussy ducks stay fussy after a reload, and a willing pair hatches the same
     tab.reload()
   }
 
-  for name in ["Mabel", "Wren"] { tab.click(name) }
+  click_each(tab, ["Mabel", "Wren"])
   expect tab.texts(css(".verdict")) == ["They refuse. 2 differences, with 1 allowed."]
-  for target in ["Mabel", "Wren", "Pip", "Mabel", "Hatch their clutch"] { tab.click(target) }
-
+  click_each(tab, ["Mabel", "Wren", "Pip", "Mabel", "Hatch their clutch"])
   unchanged = open_tab("/", browser: "other")
-  for target in ["Pip", "Mabel", "Hatch their clutch"] { unchanged.click(target) }
+  click_each(unchanged, ["Pip", "Mabel", "Hatch their clutch"])
   expect listed_ducks(tab).size == 5 and listed_ducks(tab) == listed_ducks(unchanged)
 }
 
@@ -62,7 +61,7 @@ test "a change rescues a valley with no willing pair" {
   expect tab.has_text(css(".coach"), "allow more differences: 3 would do.")
   change_to(tab, "easygoing")
   expect tab.has_text(css(".coach"), "settle Willow Pool.")
-  for target in ["Pip", "Mabel", "Hatch their clutch"] { tab.click(target) }
+  click_each(tab, ["Pip", "Mabel", "Hatch their clutch"])
   expect tab.texts(css("#step-title")) == ["Pip and Mabel’s clutch"]
 }
 
@@ -77,12 +76,9 @@ test "a ring that a change makes is won at the season's end, and stays won" {
   expect tab.count(css("dialog")) == 0 and not tab.is_visible("See your ring")
   expect tab.has_text(css(".coach"), "the ring must last the season.")
 
-  for target in [
+  click_each(tab, [
     "Go to Sunset Bay", "Pip", "Mabel", "Hatch their clutch", "Keep none", "Let them go",
-  ] {
-    tab.click(target)
-  }
-
+  ])
   expect tab.texts(css("dialog h2")) == ["A ring species, in 1 season!"]
   tab.click("Watch them swim")
 
@@ -96,7 +92,7 @@ test "a ring that a change makes is won at the season's end, and stays won" {
 
 test "the chosen ducks and the save are left alone, unless another temperament is confirmed" {
   tab = open_first_valley()
-  for name in ["Pip", "Mabel"] { tab.click(name) }
+  click_each(tab, ["Pip", "Mabel"])
   save = tab.stored(:local, "valley")
   for (temperament, way_out) in [
     ("smitten", "Cancel"), ("smitten", "escape"), ("choosy", "Confirm"),
@@ -115,12 +111,13 @@ test "Change is off while looking back, and while a clutch is waiting" {
   tab = open_first_valley()
   tab.click("Look back")
   expect tab.is_disabled("Change")
-  for target in ["Back to the game", "Pip", "Mabel"] { tab.click(target) }
+  click_each(tab, ["Back to the game", "Pip", "Mabel"])
   expect tab.is_enabled("Change")
   tab.click("Hatch their clutch")
   expect tab.is_disabled("Change")
-  ending = each("Keep none, Let them go", "Fern, Gus, Settle them in Willow Pool")
-  for target in ending.split_text(", ") { tab.click(target) }
+  ending: List<Text> =
+    each(["Keep none", "Let them go"], ["Fern", "Gus", "Settle them in Willow Pool"])
+  click_each(tab, ending)
   expect tab.is_enabled("Change")
 }
 
@@ -146,7 +143,7 @@ test "a clutch that hatches in another tab stops a change, whether or not this t
   tab = open_first_valley()
   pick(tab, "fussy")
   other = open_tab("/", browser: "other")
-  for target in ["Mabel", "Wren", "Hatch their clutch"] { other.click(target) }
+  click_each(other, ["Mabel", "Wren", "Hatch their clutch"])
   is_heard = each(true, false)
   tab.store(:local, "valley", other.stored(:local, "valley"), is_heard: is_heard)
   wait(200ms)

@@ -5,7 +5,7 @@ import ../rules/fixtures { after_short_game, valley_of }
 test "the coach leads to a break, and the brood is aimed across it" with test_tabs {
   tab = open_game(valley_of(["ssss", "bbbb bbbb", "bbbb", "bbbb", "bbbb", "bbbb", "bbbb"]))
   expect tab.has_text(css(".coach"), "The chain is broken between Reed Marsh and Sunset Bay.")
-  for target in ["Go to Reed Marsh", "Mabel", "Otto", "Hatch their clutch"] { tab.click(target) }
+  click_each(tab, ["Go to Reed Marsh", "Mabel", "Otto", "Hatch their clutch"])
   expect tab.texts(css(".destinations button"))
     == ["On to Sunset Bay", "Stay in Reed Marsh", "Back to Willow Pool"]
   expect tab.texts(css(".destinations [aria-pressed=true]")) == ["On to Sunset Bay"]

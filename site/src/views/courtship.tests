@@ -1,5 +1,5 @@
 import test_tabs { BrowserTab, TestColor, css, wait }
-import ../helpers { open_game, tiles_in }
+import ../helpers { click_each, open_game, tiles_in }
 import ../rules/fixtures { limits, valley_of }
 
 with test_tabs
@@ -80,7 +80,7 @@ test "each temperament pairs at its own limit, and refuses at one more" {
   tab = open_game(
     valley_of(["", "", "", "bbbbbb {at_limit} {past_limit}"], temperament: temperament)
   )
-  for name in ["Pip", "Mabel"] { tab.click(name) }
+  click_each(tab, ["Pip", "Mabel"])
   expect tab.texts(css(".verdict strong")) == ["They pair."]
     and tab.is_enabled("Hatch their clutch")
   expect tab.count(css(".different")) == allowed

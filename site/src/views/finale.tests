@@ -1,5 +1,5 @@
 import test_tabs { BrowserTab, css }
-import ../helpers { expect_refusal, open_game, tiles_in }
+import ../helpers { click_each, expect_refusal, open_game, press_each, tiles_in }
 import ../rules/advice { advise }
 import ../rules/duck { Duck }
 import ../rules/fixtures {
@@ -16,9 +16,12 @@ fn play_season(tab: BrowserTab, edit model: Valley) {
   follow_advice(edit model)
   nest = model.notebook.last_where(entry => not entry.is_visit()) else panic("nobody nested")
 
-  tab.click(from.title)
-  for parent in [nest.pair.first, nest.pair.second] { tab.click(parent.name()) }
-  tab.click("Hatch their clutch")
+  click_each(tab, [
+    from.title,
+    nest.pair.first.name(),
+    nest.pair.second.name(),
+    "Hatch their clutch",
+  ])
   for duckling in nest.ducklings {
     if model.ring.ducks(to).has(duckling) { tab.click(duckling.name()) }
   }
@@ -45,7 +48,7 @@ test "a whole game can be played to its finale" with test_tabs {
   expect tab.is_visible("Sunrise Bay and Sunset Bay are strangers")
 
   tab.reload()
-  for target in ["See your ring", "Try another valley", "Start over"] { tab.click(target) }
+  click_each(tab, ["See your ring", "Try another valley", "Start over"])
   expect tab.texts(css("#season")) == ["Season 1"]
 }
 
@@ -108,11 +111,11 @@ test "the finale shows a chain of living, willing ducks, and the ends' closest p
 test "a complete ring can be played on, and isn't celebrated a second time" with test_tabs {
   // Wren and Basil live at home. The ring is only judged once a season ends.
   tab = open_game(valley_of(["bbbb", "bbbs", "bbbs", "bbss bbss", "bsss", "bsss", "ssss"]))
-  idle_season = ["Wren", "Basil", "Hatch their clutch", "Keep none", "Let them go"]
-  for target in idle_season { tab.click(target) }
+  idle_season: List<Text> = ["Wren", "Basil", "Hatch their clutch", "Keep none", "Let them go"]
+  click_each(tab, idle_season)
   expect tab.texts(css("dialog h2")) == ["A ring species, in 1 season!"]
   tab.click("Watch them swim")
-  for target in idle_season { tab.click(target) }
+  click_each(tab, idle_season)
   expect tab.texts(css("#season")) == ["Season 3"] and tab.count(css("dialog")) == 0
   tab.click("See your ring")
   expect tab.texts(css("dialog h2")) == ["A ring species, in 1 season!"]
@@ -120,11 +123,8 @@ test "a complete ring can be played on, and isn't celebrated a second time" with
 
 test "the keyboard carries on from the panel after the finale" with test_tabs {
   tab = open_game(valley_of(["bbbb", "bbbs", "bbbs", "bbss bbss", "bsss", "bsss", "ssss"]))
-  for target in [
+  press_each(tab, [
     "Wren", "Basil", "Hatch their clutch", "Keep none", "Let them go", "Watch them swim",
-  ] {
-    tab.press_in(target, "enter")
-  }
-
+  ])
   expect tab.is_focused(css("#step-title"))
 }

@@ -180,10 +180,10 @@ test "the seasons follow the slider while it's dragged, and its arrow keys" {
 
 test "no move can be made in the past, and the chosen ducks are there on leaving" {
   tab = open_game(after_short_game(seasons: 2))
-  for target in ["Willow Pool", "Gus", "Olive", "Look back"] { tab.click(target) }
+  click_each(tab, ["Willow Pool", "Gus", "Olive", "Look back"])
   expect tab.texts(css("#season")) == ["Looking back"] and tab.is_disabled("New valley")
   expect tab.count(css("button.duck, .coach, .courtship")) == 0
-  for target in ["Home Pond", "Back to the game"] { tab.click(target) }
+  click_each(tab, ["Home Pond", "Back to the game"])
   expect tab.texts(css("#step-title, .duck[aria-pressed=true] .name"))
     == ["Willow Pool", "Gus", "Olive"]
   expect tab.is_enabled("Hatch their clutch")
@@ -199,7 +199,7 @@ test "an older save's look back begins with its ponds as saved, and says so" {
 
   tab.click("Back to the game")
   for season in 5..=6 { click_through_season(tab, season) }
-  for target in ["Watch them swim", "Look back"] { tab.click(target) }
+  click_each(tab, ["Watch them swim", "Look back"])
   expect title(tab) == "End of season 6" and seasons_offered(tab) == ("4", "6")
   go_to_season(tab, 4)
   expect tab.texts(css(".trail")) == ["5", "18", "16", "9"]
@@ -215,7 +215,7 @@ test "looking back keeps up with a second tab, and starts afresh with its new va
   wait(200ms)
   expect title(tab) == "End of season 1" and seasons_offered(tab) == ("0", "3")
 
-  for target in ["New valley", "Start over"] { other.click(target) }
+  click_each(other, ["New valley", "Start over"])
   wait(200ms)
   expect title(tab) == "The start" and seasons_offered(tab) == ("0", "0")
   expect tab.count(css(".duck")) == 4

@@ -1,7 +1,7 @@
 import json
 import test_tabs { BrowserTab, css, open_tab, wait }
 import ../art/point { at }
-import ../helpers { click_map, open_game, tiles_in }
+import ../helpers { click_each, click_map, open_game, tiles_in }
 import ../rules/fixtures { after_short_game, dancer, valley_of }
 import ../rules/ring { Pair }
 
@@ -11,13 +11,13 @@ const clutch: List<Text> = ["Opal 2", "Posy 2", "Quince 2", "Rollo 2", "Sorrel 2
 
 fn hatch_at_home() -> BrowserTab {
   tab = open_game(valley_of(["", "", "", "bbww bbww"]))
-  for target in ["Pip", "Mabel", "Hatch their clutch"] { tab.click(target) }
+  click_each(tab, ["Pip", "Mabel", "Hatch their clutch"])
   tab
 }
 
 test "ducks that refuse each other can't hatch a clutch" {
   tab = open_game(valley_of(["", "", "", "bbbb bsss"]))
-  for target in ["Pip", "Mabel"] { tab.click(target) }
+  click_each(tab, ["Pip", "Mabel"])
   expect tab.is_disabled("Hatch their clutch")
 }
 
@@ -27,7 +27,7 @@ test "the chosen ducklings settle in the chosen pond, with the routines that wer
   expect tab.texts(css(".duck .apart"))[..4] == ["0", "0", "1", "1"]
   expect tiles_in(tab, ".line:last-child .parent .tiles") == "bbww"
   shown = tiles_in(tab, "[aria-label='Rollo 2'] .tiles")
-  for target in ["On to Alder Tarn", "Rollo 2", "Opal 2"] { tab.click(target) }
+  click_each(tab, ["On to Alder Tarn", "Rollo 2", "Opal 2"])
   expect tab.texts(css(".forecast")) == ["This links Home Pond and Alder Tarn."]
   tab.click("Settle them in Alder Tarn")
   expect tab.texts(css("#season, #step-title")) == ["Season 2", "Alder Tarn"]
@@ -39,7 +39,7 @@ test "a brood can't be too small or too large, or go too far" {
   tab = hatch_at_home()
   tab.click(clutch[0])
   expect tab.is_disabled("Settle them in Willow Pool")
-  for name in clutch[1..4] { tab.click(name) }
+  click_each(tab, clutch[1..4])
   expect tab.texts(css(".duck[aria-pressed=true] .name")) == clutch[..3]
   expect tab.is_visible("A brood has at most 3 ducklings. Put one back first.")
   tab.click("Lily Mere")
@@ -63,8 +63,8 @@ test "a question that's left open can't throw away a later clutch from another t
   tab.click("Opal 2")
   tab.click("Keep none")
   other = open_tab("/")
-  for target in ["Opal 2", "Posy 2", "Settle them in Willow Pool"] { other.click(target) }
-  for target in ["Opal 2", "Posy 2", "Hatch their clutch"] { other.click(target) }
+  click_each(other, ["Opal 2", "Posy 2", "Settle them in Willow Pool"])
+  click_each(other, ["Opal 2", "Posy 2", "Hatch their clutch"])
   wait(200ms)
   tab.click("Let them go")
   expect tab.texts(css("#season, #step-title")) == ["Season 2", "Opal 2 and Posy 2’s clutch"]
@@ -72,7 +72,7 @@ test "a question that's left open can't throw away a later clutch from another t
 
 test "a tab that slept through a new valley can't settle ducklings that it never showed" {
   tab = hatch_at_home()
-  for name in clutch[..2] { tab.click(name) }
+  click_each(tab, clutch[..2])
 
   // Every valley numbers its ducklings alike, so this clutch has the same ids.
   var newer = valley_of(["", "", "", "ssss ssss"])
@@ -98,7 +98,7 @@ test "on a still map, clicking a duckling chooses it and doesn't change where it
 
 test "a double click settles one brood" {
   tab = hatch_at_home()
-  for name in clutch[..2] { tab.click(name) }
+  click_each(tab, clutch[..2])
   tab.double_click("Settle them in Willow Pool")
   expect tab.texts(css("#season")) == ["Season 2"]
 }
@@ -110,7 +110,7 @@ const too_far = "Reed Marsh is too far for a brood from Home Pond."
 fn choose_full_brood(width: Int, height: Int) -> BrowserTab {
   tab = open_game(after_short_game(seasons: 0))
   tab.resize(width, height)
-  for target in ["Pip", "Mabel", "Hatch their clutch", "Fern", "Gus", "Hazel"] { tab.click(target) }
+  click_each(tab, ["Pip", "Mabel", "Hatch their clutch", "Fern", "Gus", "Hazel"])
   tab
 }
 

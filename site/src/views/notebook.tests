@@ -7,14 +7,8 @@ with test_tabs
 
 test "a refusal can be replayed after a reload, when its ducks have long flown off" {
   tab = open_game(valley_of(["", "", "", "bbbb bbbbsss wwww wwww wwww"]))
-  for target in ["Pip", "Mabel", "Pip", "Mabel", "Otto", "Wren", "Hatch their clutch"] {
-    tab.click(target)
-  }
-
-  for target in ["Stay in Home Pond", "Opal 2", "Posy 2", "Settle them in Home Pond"] {
-    tab.click(target)
-  }
-
+  click_each(tab, ["Pip", "Mabel", "Pip", "Mabel", "Otto", "Wren", "Hatch their clutch"])
+  click_each(tab, ["Stay in Home Pond", "Opal 2", "Posy 2", "Settle them in Home Pond"])
   tab.reload()
   expect tab.texts(css(".duck .name")) == ["Otto", "Wren", "Basil", "Opal 2", "Posy 2"]
 
@@ -31,9 +25,7 @@ test "a refusal can be replayed after a reload, when its ducks have long flown o
 
 test "a visitor's refusal is reported, and can be replayed" {
   tab = open_game(valley_of(["", "", "bsss", "bbbb bbbb"]))
-  for target in ["Mabel", "Otto", "Hatch their clutch", "Keep none", "Let them go"] {
-    tab.click(target)
-  }
+  click_each(tab, ["Mabel", "Otto", "Hatch their clutch", "Keep none", "Let them go"])
 
   // With this seed, Mabel is the one who goes visiting.
   expect tab.texts(css(".entries span, .entries small"))
@@ -85,13 +77,13 @@ test "two ducks that are clicked on the map have their refusal noted, once in ei
   expect tab.texts(css(".dancers span")) == ["Mabel", "Pip"]
   tab.reload()
   expect read_notebook(tab) == ["Mabel refused Pip", "Season 1, in Willow Pool"]
-  for target in ["Notebook", "Replay: Mabel refused Pip"] { tab.click(target) }
+  click_each(tab, ["Notebook", "Replay: Mabel refused Pip"])
   expect tab.texts(css("dialog .score li")) == ["", "changed", "changed", "changed"]
 }
 
 test "a third duck's refusal is noted too, and a willing pair only once it nests" {
   tab = open_game(valley_of(quarrelsome))
-  for name in ["Otto", "Wren"] { tab.click(name) }
+  click_each(tab, ["Otto", "Wren"])
   expect read_notebook(tab) == []
   tab.click("Basil")
   expect read_notebook(tab) == ["Basil refused Otto", "Season 1, in Home Pond"]
@@ -99,15 +91,12 @@ test "a third duck's refusal is noted too, and a willing pair only once it nests
 
 test "the notebook outlasts backing out of a new valley, and goes with Start over" {
   tab = open_game(valley_of(quarrelsome))
-  for target in ["Otto", "Basil", "New valley", css("dialog button", showing: "Up to 4")] {
-    tab.click(target)
-  }
-
+  click_each(tab, ["Otto", "Basil", "New valley", css("dialog button", showing: "Up to 4")])
   tab.press("escape")
-  for target in ["New valley", "Stay here"] { tab.click(target) }
+  click_each(tab, ["New valley", "Stay here"])
   tab.reload()
   expect read_notebook(tab) == ["Basil refused Otto", "Season 1, in Home Pond"]
-  for target in ["New valley", "Start over"] { tab.click(target) }
+  click_each(tab, ["New valley", "Start over"])
   expect read_notebook(tab) == []
 }
 
@@ -115,7 +104,7 @@ test "a tab that hasn't heard of another's refusal doesn't write over it" {
   tab = open_game(valley_of(quarrelsome))
   other = open_tab("/", browser: "other")
   other.store(:local, "valley", tab.stored(:local, "valley"))
-  for target in ["Willow Pool", "Pip", "Mabel"] { other.click(target) }
+  click_each(other, ["Willow Pool", "Pip", "Mabel"])
   tab.click("Otto")
   tab.store(:local, "valley", other.stored(:local, "valley"), is_heard: false)
   tab.click("Basil")
@@ -129,12 +118,9 @@ test "a tab that hasn't heard of another's refusal doesn't write over it" {
 
 test "an open replay keeps its verdict when another tab starts over with other ducks" {
   tab = open_game(valley_of(quarrelsome))
-  for target in ["Otto", "Basil", "Notebook", "Replay: Basil refused Otto"] { tab.click(target) }
+  click_each(tab, ["Otto", "Basil", "Notebook", "Replay: Basil refused Otto"])
   other = open_tab("/")
-  for target in ["New valley", css("dialog button", showing: "Up to 4"), "Start over"] {
-    other.click(target)
-  }
-
+  click_each(other, ["New valley", css("dialog button", showing: "Up to 4"), "Start over"])
   wait(200ms)
   expect tab.texts(css("dialog .verdict")) == ["They refuse. 4 differences, with 2 allowed."]
 }
@@ -149,7 +135,7 @@ test "every refusal of a game is listed and replayed with its marks, for each te
   expect refusals.size >= 5
 
   tab = open_game(saved)
-  for target in ["Notebook", "Only refusals"] { tab.click(target) }
+  click_each(tab, ["Notebook", "Only refusals"])
   expect tab.texts(css("dialog .entries span"))
     == refusals.map(entry => "{entry.pair.second.name()} refused {entry.pair.first.name()}")
   for at, entry in refusals {
@@ -169,8 +155,8 @@ test "a courtship is replayed by the number that it went by, whatever is allowed
   saved.change_temperament(limits[each(0..4)].0)
 
   tab = open_game(saved)
-  for target in ["Notebook", "Replay: Mabel refused Pip"] { tab.click(target) }
+  click_each(tab, ["Notebook", "Replay: Mabel refused Pip"])
   expect_refusal(tab, pair, 2)
-  for target in ["Close", "Replay: Pip and Mabel hatched a clutch"] { tab.click(target) }
+  click_each(tab, ["Close", "Replay: Pip and Mabel hatched a clutch"])
   expect tab.texts(css("dialog .verdict")) == ["They pair. 3 differences, with 3 allowed."]
 }

@@ -1,5 +1,5 @@
 import test_tabs { BrowserTab, css, wait }
-import ../helpers { open_game, open_short_game, tiles_in }
+import ../helpers { click_each, open_game, open_short_game, press_each, tiles_in }
 import ../rules/fixtures { after_short_game, initials_of, long_game, named }
 
 with test_tabs
@@ -19,7 +19,7 @@ fn marks(tab: BrowserTab, line: Int) -> List<Int> {
 
 test "the finale tells how its two strangers parted" {
   tab = open_short_game(each(false, true))
-  for target in ["See your ring", "How they parted"] { tab.click(target) }
+  click_each(tab, ["See your ring", "How they parted"])
   expect tab.texts(css("#family-title, .ancestor"))
     == ["How Lupin and Kelda parted", "Their last shared ancestor is Pip."]
   expect (names(tab, 1), marks(tab, 1)) == ("Pip Moss Wilf Lupin", [0, 3, 0, 0])
@@ -36,7 +36,7 @@ test "the finale tells how its two strangers parted" {
   )
   expect shown.join("") == initials_of(named(after_short_game(), "Moss").routine)
 
-  for target in ["Rue’s family", "Back"] { tab.press_in(target, "enter") }
+  press_each(tab, ["Rue’s family", "Back"])
   expect names(tab, 2) == "Pip Gus Rue Kelda"
   tab.press("escape")
   expect tab.is_focused("How they parted") and tab.is_visible("Watch them swim")
@@ -44,7 +44,7 @@ test "the finale tells how its two strangers parted" {
 
 test "from the notebook, a duck can be the ancestor itself" {
   tab = open_short_game(each(false, true))
-  for target in ["Notebook", "Replay: Puck refused Hazel", "How they parted"] { tab.click(target) }
+  click_each(tab, ["Notebook", "Replay: Puck refused Hazel", "How they parted"])
   expect tab.texts(css(".ancestor")) == ["Their last shared ancestor is Hazel."]
   expect (names(tab, 1), names(tab, 2)) == ("Hazel", "Hazel Olive Puck")
   expect tab.texts(css(in_line(1, ".hatched"))) == ["Season 1, Home Pond"]
@@ -62,10 +62,7 @@ test "two ducks with no shared ancestor are each traced to a founder" {
 test "long lines are drawn as they come into view, and can be followed to the end by keyboard" {
   set_time_limit(120s)
   tab = open_game(long_game(200))
-  for target in ["Sunrise Bay and Sunset Bay are strangers", "How they parted"] {
-    tab.click(target)
-  }
-
+  click_each(tab, ["Sunrise Bay and Sunset Bay are strangers", "How they parted"])
   expect tab.count(css(".generation")) < 60 and tab.count(css(".generation.last")) == 0
   for _ in 0..3 {
     tab.press("end")

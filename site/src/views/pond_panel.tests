@@ -1,5 +1,5 @@
 import test_tabs { BrowserTab, css }
-import ../helpers { open_game }
+import ../helpers { click_each, open_game }
 import ../rules/fixtures { after_short_game }
 
 with test_tabs
@@ -32,13 +32,13 @@ test "on a short screen, Tab brings each button of a courtship and a clutch into
   (width, height) = each((1366, 625), (1280, 600))
   tab = open_game(after_short_game(seasons: 0))
   tab.resize(width, height)
-  for name in ["Pip", "Mabel"] { tab.click(name) }
+  click_each(tab, ["Pip", "Mabel"])
   tab.focus("Pip")
   expect walk_to(tab, "tab", "Hatch their clutch", height)[8..]
     == ["Pip’s family", "Mabel’s family", "How they parted", "Hatch their clutch"]
   expect walk_to(tab, "shift+tab", "Pip", height).size == 12
 
-  for target in ["Hatch their clutch", "Fern", "Gus"] { tab.click(target) }
+  click_each(tab, ["Hatch their clutch", "Fern", "Gus"])
   tab.focus("On to Willow Pool")
   expect walk_to(tab, "tab", "Keep none", height).size == 16
   expect walk_to(tab, "shift+tab", "On to Willow Pool", height).size == 16
@@ -51,14 +51,15 @@ test "in each panel and size of window, whatever Tab or Shift+Tab reaches is in 
   tab.resize(width, height)
 
   // A full pond and its visitors, a refusal, a willing pair, a clutch with its brood, and the past.
-  for presses in [
-    "Home Pond",
-    "Willow Pool, Gus, Hazel",
-    "Lily Mere, Wilf, Zia",
-    "Hatch their clutch, Lupin, Midge",
-    "Look back",
-  ] {
-    for target in presses.split_text(", ") { tab.click(target) }
+  ways_on: List<List<Text>> = [
+    ["Home Pond"],
+    ["Willow Pool", "Gus", "Hazel"],
+    ["Lily Mere", "Wilf", "Zia"],
+    ["Hatch their clutch", "Lupin", "Midge"],
+    ["Look back"],
+  ]
+  for targets in ways_on {
+    click_each(tab, targets)
     tab.press_in(css("[aria-label^='Alder Tarn and Lily Mere']"), "tab")
     stops = tab.count(css("aside :is(button, input):enabled"))
     expect_focus_in_sight(tab, height)

@@ -35,13 +35,10 @@ test "season 3 of the short game is told, and its refusal can be replayed" {
 test "a season tells of its refusals, a broken link, and a clutch that was let go" {
   // Pip is Willow Pool's only bbbb.
   tab = open_game(valley_of(["", "", "bbbb ssssssss ssssssss ssssssss ssssssss", "bbbb bbbb"]))
-  for target in [
+  click_each(tab, [
     "Willow Pool", "Otto", "Pip", "Wren", "Hatch their clutch", "Stay in Willow Pool", "Opal 2",
     "Posy 2", "Settle them in Willow Pool", "Look back",
-  ] {
-    tab.click(target)
-  }
-
+  ])
   expect courtships(tab)[..2] == ["Pip refused Otto", "Otto and Wren hatched a clutch"]
   expect outcome(tab) == [
     "Opal 2 and Posy 2 settled in Willow Pool.",
@@ -49,13 +46,10 @@ test "a season tells of its refusals, a broken link, and a clutch that was let g
     "The link between Willow Pool and Home Pond was broken.",
   ]
 
-  for target in [
+  click_each(tab, [
     "Back to the game", "Otto", "Wren", "Hatch their clutch", "Keep none", "Let them go",
     "Look back",
-  ] {
-    tab.click(target)
-  }
-
+  ])
   expect outcome(tab) == ["None of the clutch were kept."]
 }
 
