@@ -1,7 +1,7 @@
 import json
 import test_tabs { TestColor, css, wait }
 import ./art/point { at }
-import ./helpers { click_each, click_map, map_color, open_game, press_each, tiles_in }
+import ./helpers { chosen_ducks, click_each, click_map, map_color, open_game, press_each, tiles_in }
 import ./rules/fixtures { dancer, valley_of }
 import ./rules/ring { Pair }
 
@@ -33,12 +33,12 @@ test "a pond lists its ducks, their routines and how far they are from the other
 test "a third duck takes the second one's place, and opening another pond lets both go" {
   tab = open_game(valley_of(two_ponds))
   click_each(tab, ["Mabel", "Otto", "Wren"])
-  expect tab.texts(css(".duck[aria-pressed=true]")) == ["Mabel", "Wren"]
+  expect chosen_ducks(tab) == ["Mabel", "Wren"]
   tab.click("Mabel")
-  expect tab.texts(css(".duck[aria-pressed=true]")) == ["Wren"]
+  expect chosen_ducks(tab) == ["Wren"]
   tab.click("Willow Pool")
   tab.click("Home Pond")
-  expect tab.count(css(".duck[aria-pressed=true]")) == 0
+  expect chosen_ducks(tab) == []
 }
 
 test "a duck is drawn in its own pond, and can be chosen there" {
@@ -47,13 +47,13 @@ test "a duck is drawn in its own pond, and can be chosen there" {
   expect map_color(tab, "#ducks", at(132.0, 252.0)).a == 255
   expect map_color(tab, "#ducks", at(788.0, 252.0)).a == 0
   click_map(tab, at(132.0, 252.0))
-  expect tab.texts(css(".duck[aria-pressed=true] .name")) == ["Pip"]
+  expect chosen_ducks(tab) == ["Pip"]
 }
 
 test "a new valley starts afresh with the chosen rule, unless the player backs out" {
   tab = open_game(valley_of(two_ponds))
   click_each(tab, ["Willow Pool", "Pip", "New valley", "Stay here"])
-  expect tab.texts(css(".duck[aria-pressed=true] .name")) == ["Pip"]
+  expect chosen_ducks(tab) == ["Pip"]
 
   click_each(tab, ["New valley", css("dialog button", showing: "Up to 1"), "Start over"])
   expect tab.texts(css("#rule, #step-title"))

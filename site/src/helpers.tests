@@ -20,6 +20,8 @@ pub fn open_save(save: Str) -> BrowserTab {
   tab
 }
 
+pub fn open_first_valley() -> BrowserTab { open_game(Valley(1, :choosy)) }
+
 // Clicks these targets in turn.
 pub fn click_each(tab: BrowserTab, targets: [Text]) {
   for target in targets { tab.click(target) }
@@ -44,6 +46,11 @@ pub fn click_map(tab: BrowserTab, spot: Point) {
   tab.point_at(css("#ducks"), spot.x * scale, spot.y * scale)
   tab.pointer_down()
   tab.pointer_up()
+}
+
+// The names of the ducks that are chosen in the panel's list.
+pub fn chosen_ducks(tab: BrowserTab) -> List<Text> {
+  tab.texts(css(".duck[aria-pressed=true] .name"))
 }
 
 // The initials of the tiles that are an element's children.

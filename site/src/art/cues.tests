@@ -1,4 +1,4 @@
-import ../rules/fixtures { dancer, ring_of, valley_of }
+import ../rules/fixtures { after_idle_season, ring_of }
 import ../rules/ring { Pair }
 import ./layout
 
@@ -14,9 +14,7 @@ test "a visitor lands on the water, and neither lands nor waits on any other duc
   is_complete: Bool,
   seconds: u16,
 ) {
-  var game = valley_of(["bbbb bbbb bbbb bbbb bbbb"; 7], seed: seed)
-  game.court(:home, Pair { first: dancer(15, "bbbb"), second: dancer(16, "bbbb") })
-  game.release()
+  var game = after_idle_season(["bbbb bbbb bbbb bbbb bbbb"; 7], seed: seed)
 
   // The player may hatch the next clutch while the visitors are still out.
   visits = game.last_visits()

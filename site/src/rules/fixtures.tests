@@ -38,6 +38,19 @@ pub fn valley_of(ponds: [Str], seed: u32 = 1, temperament: Temperament = :choosy
   Valley.with_ducks(seed, temperament, ring_of(ponds), 100)
 }
 
+// The two eldest ducks at home nest and their clutch is let go, so only the visitors change a pond.
+pub fn let_season_pass(edit game: Valley) {
+  [first, second, ..] = copy game.ring.ducks(:home) else panic("home needs two ducks")
+  game.court(:home, Pair { first, second })
+  game.release()
+}
+
+pub fn after_idle_season(ponds: [Str], seed: u32 = 1) -> Valley {
+  var game = valley_of(ponds, seed: seed)
+  let_season_pass(edit game)
+  game
+}
+
 // Each temperament and the differences that it allows, written out apart from the game's own table.
 pub const limits: List<(Temperament, Int)> = [
   (:fussy, 1), (:choosy, 2), (:easygoing, 3), (:smitten, 4),

@@ -1,6 +1,6 @@
 import ./fixtures {
-  after_short_game, any_turn, any_turn_or_change, dancer, fixed_temperament_save, initials_of,
-  pair_named, ring_of, valley_of,
+  after_idle_season, after_short_game, any_turn, any_turn_or_change, dancer, fixed_temperament_save,
+  initials_of, pair_named, ring_of, valley_of,
 }
 
 // A valley whose only two ducks have nested at home. Their ducklings' ids are 100 to 104.
@@ -73,17 +73,8 @@ test "letting a clutch go takes one season" {
   expect game.season == 2 and ids_at(game, :home) == [0, 1]
 }
 
-// Lets a season go by in which nobody is moved. Home has to hold just one pair.
-fn after_idle_season(ponds: [Str], seed: u32) -> Valley {
-  var game = valley_of(ponds, seed: seed)
-  [first, second] = copy game.ring.ducks(:home) else panic("home needs two ducks")
-  game.court(:home, Pair { first, second })
-  game.release()
-  game
-}
-
 test "a welcome visitor leaves a blended duckling in the pond that it visits" (seed: u32) {
-  game = after_idle_season(["", "", "", "bbbb bbbb", "bbss"], seed)
+  game = after_idle_season(["", "", "", "bbbb bbbb", "bbss"], seed: seed)
   [visit] = game.last_visits() else panic("two ponds exchange one visitor")
   [duckling] = visit.ducklings else panic("a visitor leaves one duckling")
   expect game.ring.ducks(visit.to).last() == duckling
@@ -93,7 +84,7 @@ test "a welcome visitor leaves a blended duckling in the pond that it visits" (s
 
 test "the two ends visit each other, and a refused visitor changes nothing" (seed: u32) {
   ponds = ["bbbb", "", "", "wwww wwww", "", "", "bsss"]
-  game = after_idle_season(ponds, seed)
+  game = after_idle_season(ponds, seed: seed)
   expect game.last_visits().map(visit => visit.is_refusal()) == [true]
   expect game.ring == ring_of(ponds)
 }
@@ -111,23 +102,18 @@ fn visiting_ids(game: Valley) -> List<(Size, Size)> {
   game.last_visits().map(visit => (visit.pair.first.id, visit.pair.second.id))
 }
 
-// Lets a clutch go in a full Home Pond, whose ducks' ids are 2 to 6.
-fn after_crowded_season(seed: u32) -> Valley {
-  var game = valley_of(["", "", "bbbb bbbb", "bbbb bbbb bbbb bbbb bbbb", "bbbb bbbb"], seed: seed)
-  game.court(:home, Pair { first: dancer(2, "bbbb"), second: dancer(3, "bbbb") })
-  game.release()
-  game
-}
+// Home Pond is full, and its ducks' ids are 2 to 6.
+const crowded_home = ["", "", "bbbb bbbb", "bbbb bbbb bbbb bbbb bbbb", "bbbb bbbb"]
 
 test "the eldest duck stands in for a visitor that has flown off to make room" {
   // Duck 2 was to make the second visit, but the first one's duckling took its place.
-  game = after_crowded_season(7)
+  game = after_idle_season(crowded_home, seed: 7)
   expect ids_at(game, :home) == [3, 4, 5, 6, 105]
   expect visiting_ids(game) == [(8, 6), (3, 0)]
 }
 
 test "a duck that has flown off is neither the next visitor nor the next host" {
-  game = after_crowded_season(u32(each(0..100)))
+  game = after_idle_season(crowded_home, seed: u32(each(0..100)))
   [first, second] = game.last_visits() else panic("three ponds exchange two visitors")
   if first.to == :home {
     expect second.pair.first.id != 2 and second.pair.second.id != 2
@@ -137,9 +123,10 @@ test "a duck that has flown off is neither the next visitor nor the next host" {
 test "a clutch, and a visitor's duckling, take after both parents" {
   var hatched = Set<Text>(), left = Set<Text>()
   for seed in 0..60 {
-    game = after_idle_season(["", "", "", "bbbb bbss"], u32(seed))
+    game = after_idle_season(["", "", "", "bbbb bbss"], seed: u32(seed))
     for duckling in game.notebook[0].ducklings[..2] { hatched.add(initials_of(duckling.routine)) }
-    for visit in after_idle_season(["", "", "", "bbbb bbbb", "bbss"], u32(seed)).last_visits() {
+    for visit in after_idle_season(["", "", "", "bbbb bbbb", "bbss"], seed: u32(seed))
+        .last_visits() {
       left.add("{visit.to.name} {initials_of(visit.ducklings[0].routine)}")
     }
   }

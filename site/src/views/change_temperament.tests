@@ -1,11 +1,10 @@
 import test_tabs { BrowserTab, css, open_tab, wait }
-import ../helpers { click_each, expect_map, open_game, ribbons, tiles_in }
+import ../helpers {
+  chosen_ducks, click_each, expect_map, open_first_valley, open_game, ribbons, tiles_in,
+}
 import ../rules/fixtures { limits, valley_of }
-import ../rules/valley { Valley }
 
 with test_tabs
-
-fn open_first_valley() -> BrowserTab { open_game(Valley(1, :choosy)) }
 
 fn pick(tab: BrowserTab, temperament: Str) {
   tab.click("Change")
@@ -18,8 +17,6 @@ fn change_to(tab: BrowserTab, temperament: Str) {
 }
 
 fn marked(tab: BrowserTab) -> List<Text> { tab.texts(css("dialog [aria-pressed=true] span")) }
-
-fn chosen_ducks(tab: BrowserTab) -> List<Text> { tab.texts(css(".duck[aria-pressed=true] .name")) }
 
 // Each duck in the list, with its routine.
 fn listed_ducks(tab: BrowserTab) -> List<Text> {

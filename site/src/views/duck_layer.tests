@@ -2,8 +2,7 @@ import test_tabs { BoundingBox, BrowserTab, css, wait }
 import ../art/cues { answer_radius, answer_spot }
 import ../helpers { click_each, go_to_season, map_color, open_game }
 import ../rules/encounter { Encounter }
-import ../rules/fixtures { after_short_game, dancer, valley_of }
-import ../rules/ring { Pair }
+import ../rules/fixtures { after_idle_season, after_short_game, dancer, valley_of }
 import ../rules/valley { Valley }
 
 // Whether a red cross is beside the spot where a visitor lands, in one of the three northern ponds.
@@ -16,23 +15,13 @@ fn shows_refusal(tab: BrowserTab, from: Place, to: Place) -> Bool {
 }
 
 test "a visitor is seen to fly over, be refused and go home" with test_tabs {
-  var saved = valley_of(["", "", "ssss", "bbbb bbbb"])
-  saved.court(:home, Pair { first: dancer(1, "bbbb"), second: dancer(2, "bbbb") })
-  saved.release()
+  saved = after_idle_season(["", "", "ssss", "bbbb bbbb"])
   visit = saved.last_visits()[0]
   tab = open_game(saved)
   wait(5500ms)
   expect shows_refusal(tab, visit.from, visit.to) and not shows_refusal(tab, visit.to, visit.from)
   wait(3s)
   expect not shows_refusal(tab, visit.from, visit.to)
-}
-
-// Pip lives in Willow Pool, and Mabel is the eldest at home. A clutch has just been let go.
-fn after_visits(ponds: [Str], seed: u32) -> Valley {
-  var saved = valley_of(ponds, seed: seed)
-  saved.court(:home, Pair { first: dancer(1, "bbbb"), second: dancer(2, "bbbb") })
-  saved.release()
-  saved
 }
 
 fn visitor_names(saved: Valley) -> List<Text> {
@@ -53,14 +42,15 @@ fn refusals_seen(saved: Valley) -> List<Place> {
   seen
 }
 
+// In these two, Pip lives in Willow Pool, and Mabel is the eldest at home.
 test "a duck that visits twice in a season is seen in both ponds" with test_tabs {
-  saved = after_visits(["", "", "ssss", "bbbb bbbb", "wwww"], 6)
+  saved = after_idle_season(["", "", "ssss", "bbbb bbbb", "wwww"], seed: 6)
   expect visitor_names(saved) == ["Mabel to Willow Pool", "Mabel to Alder Tarn"]
   expect refusals_seen(saved) == [:willow_pool, :alder_tarn]
 }
 
 test "a visitor that has since flown off to make room is still seen to visit" with test_tabs {
-  saved = after_visits(["", "", "ssss", "bbbb bbbb bbbb bbbb bbbb", "bbbb"], 1)
+  saved = after_idle_season(["", "", "ssss", "bbbb bbbb bbbb bbbb bbbb", "bbbb"], seed: 1)
   expect visitor_names(saved) == ["Mabel to Willow Pool", "Fern to Home Pond"]
   expect not saved.ring.ducks(:home).has(dancer(1, "bbbb"))
   expect refusals_seen(saved) == [:willow_pool]
@@ -68,9 +58,7 @@ test "a visitor that has since flown off to make room is still seen to visit" wi
 
 test "a visitor has open water between it and a full pond's residents" with test_tabs {
   full = "ssss ssss ssss ssss ssss"
-  var saved = valley_of(["", "", full, "bbbb bbbb bbbb bbbb bbbb"])
-  saved.court(:home, Pair { first: dancer(5, "bbbb"), second: dancer(6, "bbbb") })
-  saved.release()
+  saved = after_idle_season(["", "", full, "bbbb bbbb bbbb bbbb bbbb"])
   visit = saved.last_visits()[0]
   side = if visit.to == :home { -1.0 } else { 1.0 }
   tab = open_game(saved)
@@ -136,12 +124,7 @@ test "the hearts and crosses of the short game are in sight" with test_tabs {
 }
 
 // Every pond is full, and every badge has two digits, so they're as wide as they get.
-fn after_crowded_visits(seed: u32) -> Valley {
-  var saved = valley_of(["bbbb bbbb bbbb bbbb bbbb"; 7], seed: seed)
-  saved.court(:home, Pair { first: dancer(15, "bbbb"), second: dancer(16, "bbbb") })
-  saved.release()
-  saved
-}
+const full_ponds = ["bbbb bbbb bbbb bbbb bbbb"; 7]
 
 // A scroll bar leaves 305 of a window's 320. The panel moves beside the map at 961.
 const widths = [305, 320, 340, 360, 390, 430, 500, 564, 720, 960, 961, 1366, 1920]
@@ -151,7 +134,7 @@ test "on all 14 routes, a visitor's mark is in sight at any width" with test_tab
   var watched = List<Encounter>(), seed: u32 = 0
   while watched.size < 14 {
     seed += 1
-    saved = after_crowded_visits(seed)
+    saved = after_idle_season(full_ponds, seed: seed)
     var unseen = saved.last_visits()
       .filter(visit => watched.all(other => (other.from, other.to) != (visit.from, visit.to)))
     if unseen.is_empty() { continue }
@@ -167,7 +150,7 @@ test "on all 14 routes, a visitor's mark is in sight at any width" with test_tab
     tab.close()
   }
 
-  tab = open_game(after_crowded_visits(seed))
+  tab = open_game(after_idle_season(full_ponds, seed: seed))
   for width in widths {
     tab.resize(width, 900)
     for visit in watched { expect_answer_in_sight(tab, visit) }

@@ -1,7 +1,8 @@
 import json
 import test_tabs { BrowserTab, css, open_tab, wait }
 import ../helpers {
-  click_each, click_through_season, go_to_season, open_game, open_short_game, tiles_in,
+  chosen_ducks, click_each, click_through_season, go_to_season, open_game, open_short_game,
+  tiles_in,
 }
 import ../rules/fixtures { after_short_game, initials_of, named }
 
@@ -67,8 +68,8 @@ test "a family opens from either duck of a courtship, who both stay chosen" {
   click_each(tab, ["Pip", "Otto"])
   name = each("Pip", "Otto")
   tab.click(css(".courtship button", text: "{name}’s family"))
-  expect tab.texts(css("#family-title, .duck[aria-pressed=true] .name"))
-    == ["Pip", "Otto", "{name}’s family"]
+  expect tab.texts(css("#family-title")) == ["{name}’s family"]
+  expect chosen_ducks(tab) == ["Pip", "Otto"]
 }
 
 test "a replay's families stay its own when another tab starts a new valley" {
@@ -105,7 +106,7 @@ test "looking at history changes neither the save, the choices nor the rest of t
     "Close",
     "Back to the game",
   ])
-  expect tab.texts(css(".duck[aria-pressed=true] .name")) == ["Puck", "Rue"]
+  expect chosen_ducks(tab) == ["Puck", "Rue"]
   expect tab.is_enabled("Settle them in Reed Marsh") and tab.stored(:local, "valley") == save
   for season in 3..=6 { click_through_season(tab, season) }
   expect tab.stored(:local, "valley") == json.encode(after_short_game())

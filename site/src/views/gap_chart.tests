@@ -2,9 +2,8 @@ import json
 import test_tabs { BrowserTab, css }
 import ../helpers { go_to_season, open_game }
 import ../rules/fixtures {
-  after_short_game, older_save, pair_named, play_on, play_short_game, valley_of,
+  after_short_game, let_season_pass, older_save, pair_named, play_on, play_short_game, valley_of,
 }
-import ../rules/ring { Pair }
 import ../rules/valley { Valley }
 
 with test_tabs
@@ -88,9 +87,7 @@ test "the chart marks the number that each season allowed" {
   var saved = valley_of(["", "", "bbbb", "bbbb bbbb"])
   for chosen in [Temperament.choosy, :smitten, :smitten, :fussy] {
     saved.change_temperament(chosen)
-    [first, second, ..] = copy saved.ring.ducks(:home) else panic("home has a pair")
-    saved.court(:home, Pair { first, second })
-    saved.release()
+    let_season_pass(edit saved)
   }
 
   saved.change_temperament(:easygoing)

@@ -1,8 +1,8 @@
 import test_tabs { BrowserTab, css, open_tab, wait }
 import ../art/point { at }
 import ../helpers {
-  click_each, click_map, click_through_season, expect_map, go_to_season, map_color, open_game,
-  open_save,
+  chosen_ducks, click_each, click_map, click_through_season, expect_map, go_to_season, map_color,
+  open_game, open_save,
 }
 import ../rules/fixtures {
   after_short_game, follow_advice, limits, older_save, pair_named, play_on, valley_of,
@@ -184,8 +184,7 @@ test "no move can be made in the past, and the chosen ducks are there on leaving
   expect tab.texts(css("#season")) == ["Looking back"] and tab.is_disabled("New valley")
   expect tab.count(css("button.duck, .coach, .courtship")) == 0
   click_each(tab, ["Home Pond", "Back to the game"])
-  expect tab.texts(css("#step-title, .duck[aria-pressed=true] .name"))
-    == ["Willow Pool", "Gus", "Olive"]
+  expect tab.texts(css("#step-title")) == ["Willow Pool"] and chosen_ducks(tab) == ["Gus", "Olive"]
   expect tab.is_enabled("Hatch their clutch")
 }
 

@@ -1,8 +1,8 @@
 import json
 import test_tabs { BrowserTab, css, open_tab, wait }
 import ../art/point { at }
-import ../helpers { click_each, click_map, open_game, tiles_in }
-import ../rules/fixtures { after_short_game, dancer, valley_of }
+import ../helpers { chosen_ducks, click_each, click_map, open_first_valley, open_game, tiles_in }
+import ../rules/fixtures { dancer, valley_of }
 import ../rules/ring { Pair }
 
 with test_tabs
@@ -40,7 +40,7 @@ test "a brood can't be too small or too large, or go too far" {
   tab.click(clutch[0])
   expect tab.is_disabled("Settle them in Willow Pool")
   click_each(tab, clutch[1..4])
-  expect tab.texts(css(".duck[aria-pressed=true] .name")) == clutch[..3]
+  expect chosen_ducks(tab) == clutch[..3]
   expect tab.is_visible("A brood has at most 3 ducklings. Put one back first.")
   tab.click("Lily Mere")
   expect tab.is_visible("Lily Mere is too far for a brood from Home Pond.")
@@ -81,7 +81,7 @@ test "a tab that slept through a new valley can't settle ducklings that it never
   tab.click("Settle them in Willow Pool")
   expect tab.texts(css("#season, #step-title")) == ["Season 1", "Pip and Mabel’s clutch"]
   expect tiles_in(tab, "[aria-label='Opal 2'] .tiles") == "ssss"
-  expect tab.count(css(".duck[aria-pressed=true]")) == 0
+  expect chosen_ducks(tab) == []
   expect tab.stored(:local, "valley") == json.encode(newer)
 }
 
@@ -90,7 +90,7 @@ test "on a still map, clicking a duckling chooses it and doesn't change where it
   tab.set_reduced_motion(true)
   wait(2s)
   click_map(tab, at(500.0, 214.0))
-  expect tab.texts(css(".duck[aria-pressed=true] .name")) == ["Quince 2"]
+  expect chosen_ducks(tab) == ["Quince 2"]
   expect tab.is_visible("Settle them in Willow Pool")
   click_map(tab, at(828.0, 275.0))
   expect tab.is_visible("Settle them in Alder Tarn")
@@ -108,7 +108,7 @@ const too_far = "Reed Marsh is too far for a brood from Home Pond."
 
 // Pip and Mabel's clutch in the first valley, with a full brood chosen.
 fn choose_full_brood(width: Int, height: Int) -> BrowserTab {
-  tab = open_game(after_short_game(seasons: 0))
+  tab = open_first_valley()
   tab.resize(width, height)
   click_each(tab, ["Pip", "Mabel", "Hatch their clutch", "Fern", "Gus", "Hazel"])
   tab
@@ -126,7 +126,7 @@ test "on a phone, a fourth duckling gets one reminder, and the brood can be sett
   tab.scroll_by("Hazel", 0.0, 2000.0)
   for _ in 0..3 { tab.tap("Basil") }
   expect_reminder(tab, too_many, 390, 664)
-  expect tab.texts(css(".duck[aria-pressed=true] .name")) == ["Fern", "Gus", "Hazel"]
+  expect chosen_ducks(tab) == ["Fern", "Gus", "Hazel"]
   tab.tap("Settle them in Willow Pool")
   expect tab.texts(css("#season, #step-title")) == ["Season 2", "Willow Pool"]
 }

@@ -1,7 +1,9 @@
 import test_tabs { BrowserTab, css, open_tab, wait }
 import ../art/point { at }
-import ../helpers { click_each, click_map, expect_refusal, open_game }
-import ../rules/fixtures { after_short_game, follow_advice, limits, pair_named, valley_of }
+import ../helpers {
+  chosen_ducks, click_each, click_map, expect_refusal, open_first_valley, open_game,
+}
+import ../rules/fixtures { follow_advice, limits, pair_named, valley_of }
 
 with test_tabs
 
@@ -41,7 +43,7 @@ test "an empty notebook says so" {
 }
 
 test "a notebook with no refusals says so when it's asked for just those" {
-  tab = open_game(after_short_game(seasons: 0))
+  tab = open_first_valley()
   click_each(tab, ["Pip", "Mabel", "Hatch their clutch", "Notebook"])
   expect tab.texts(css(".entries span")) == ["Pip and Mabel hatched a clutch"]
   tab.click("Only refusals")
@@ -68,7 +70,7 @@ test "two ducks that are clicked on the map have their refusal noted, once in ei
 
   // Otto lives in another pond, so choosing Pip lets him go.
   for spot in [otto, pip] { click_map(tab, spot) }
-  expect tab.texts(css("#step-title, .duck[aria-pressed=true] .name")) == ["Willow Pool", "Pip"]
+  expect tab.texts(css("#step-title")) == ["Willow Pool"] and chosen_ducks(tab) == ["Pip"]
   expect read_notebook(tab) == []
   click_map(tab, mabel)
   expect read_notebook(tab) == ["Mabel refused Pip", "Season 1, in Willow Pool"]

@@ -1,5 +1,5 @@
 import test_tabs { BrowserTab, css }
-import ../helpers { click_each, open_game }
+import ../helpers { click_each, open_first_valley, open_game }
 import ../rules/fixtures { after_short_game }
 
 with test_tabs
@@ -30,7 +30,7 @@ fn walk_to(tab: BrowserTab, key: Str, last: Str, height: Int) -> List<Text> {
 test "on a short screen, Tab brings each button of a courtship and a clutch into sight" {
   set_time_limit(120s)
   (width, height) = each((1366, 625), (1280, 600))
-  tab = open_game(after_short_game(seasons: 0))
+  tab = open_first_valley()
   tab.resize(width, height)
   click_each(tab, ["Pip", "Mabel"])
   tab.focus("Pip")

@@ -1,6 +1,8 @@
 import test_tabs { BrowserTab, css }
 import ../helpers { click_each, expect_refusal, go_to_season, open_game, open_save }
-import ../rules/fixtures { after_short_game, older_save, pair_named, play_on, valley_of }
+import ../rules/fixtures {
+  after_short_game, let_season_pass, older_save, pair_named, play_on, valley_of,
+}
 
 with test_tabs
 
@@ -64,11 +66,7 @@ test "an older save's first season tells what's in the notebook, and guesses not
 test "a change is told in its own season, with the link that it broke" {
   var saved = valley_of(["", "", "bbss", "bbbb bbbb"])
   saved.change_temperament(:fussy)
-  for _ in 0..2 {
-    saved.court(:home, pair_named(saved, "Mabel Otto"))
-    saved.release()
-  }
-
+  for _ in 0..2 { let_season_pass(edit saved) }
   saved.change_temperament(:smitten)
   tab = open_game(saved)
   tab.click("Look back")
