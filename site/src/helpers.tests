@@ -3,7 +3,7 @@ import test_tabs { BrowserTab, TestColor, css, in_row, open_blank_tab, wait }
 import ./art/layout
 import ./art/point { Point }
 import ./rules/comparison { distance }
-import ./rules/fixtures { after_short_game, initials_of, older_save, short_game }
+import ./rules/fixtures { after_short_game, initials_of, save_before_history, short_game }
 import ./rules/place { Place }
 import ./rules/ring { Pair, Ring }
 import ./rules/valley { Valley }
@@ -161,10 +161,10 @@ pub fn go_to_season(tab: BrowserTab, season: Int) {
   wait(400ms)
 }
 
-// The short game has just been won, perhaps after carrying on from an older save.
-pub fn open_short_game(is_older: Bool) -> BrowserTab {
-  if not is_older { return open_game(after_short_game()) }
-  tab = open_save(older_save())
+// The short game has just been won, perhaps after carrying on from a save with no history.
+pub fn open_short_game(is_carried_on: Bool) -> BrowserTab {
+  if not is_carried_on { return open_game(after_short_game()) }
+  tab = open_save(save_before_history)
   for season in 5..=6 { click_through_season(tab, season) }
   tab.click("Watch them swim")
   tab

@@ -142,12 +142,10 @@ pub fn after_short_game(seasons: Int = 6) -> Valley {
 }
 
 // What the page wrote after season 4 of the short game, before it kept a history.
-const older_save_bytes: [u8] = embed "older_save.json"
-
-pub fn older_save() -> Text { older_save_bytes.utf8() else panic("a save is text") }
+pub const save_before_history: Str = embed "old_saves/before_history.json"
 
 // What the page wrote after season 3 of the short game, before a temperament could be changed.
-pub const fixed_temperament_save: [u8] = embed "fixed_temperament_save.json"
+pub const save_before_changes: Str = embed "old_saves/before_changes.json"
 
 // Plays this many seasons at random.
 pub fn play_on(edit game: Valley, seasons: Int) {

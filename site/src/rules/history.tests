@@ -1,7 +1,8 @@
 import random
 import ./duck { Temperament }
 import ./fixtures {
-  after_short_game, any_turn, any_turn_or_change, names_of, older_save, play_short_game, valley_of,
+  after_short_game, any_turn, any_turn_or_change, names_of, play_short_game, save_before_history,
+  valley_of,
 }
 import ./ring { Pair }
 import ./valley { Valley }
@@ -31,9 +32,14 @@ test "each season is replayed as it stood when it ended, however play goes on" (
 test "each season keeps the temperament that it ended with, whatever changes follow" (
   seed: u32,
   first: Temperament,
-  is_older: Bool,
+  is_carried_on: Bool,
 ) {
-  var game = if is_older { json.decode<Valley>(older_save()) } else { Valley(seed, first) }
+  var game = if is_carried_on {
+    json.decode<Valley>(save_before_history)
+  } else {
+    Valley(seed, first)
+  }
+
   var rng = random.new(seed)
   var seen: List<Temperament> = [game.temperament]
   for turn in 0..30 {
@@ -45,8 +51,8 @@ test "each season keeps the temperament that it ended with, whatever changes fol
   }
 }
 
-test "an older save's history begins with its ponds as saved, even while a clutch waits" {
-  var game = json.decode<Valley>(older_save())
+test "a save with no history begins one with its ponds as saved, even while a clutch waits" {
+  var game = json.decode<Valley>(save_before_history)
   whole = after_short_game()
   if each(false, true) {
     game.court(:reed_marsh, fixtures.pair_named(game, "Puck Rue"))

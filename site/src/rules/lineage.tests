@@ -2,13 +2,19 @@ import json
 import random
 import ./duck { Temperament }
 import ./fixtures {
-  after_short_game, any_turn, dancer, named, names_of, older_save, pair_named, play_short_game,
+  after_short_game, any_turn, dancer, named, names_of, pair_named, play_short_game,
+  save_before_history,
 }
 import ./valley { Valley }
 
-// The short game, played right through or carried on from an older save.
-fn either_short_game(is_older: Bool) -> Valley {
-  var game = if is_older { json.decode<Valley>(older_save()) } else { Valley(1, :choosy) }
+// The short game, played right through or carried on from a save with no history.
+fn either_short_game(is_carried_on: Bool) -> Valley {
+  var game = if is_carried_on {
+    json.decode<Valley>(save_before_history)
+  } else {
+    Valley(1, :choosy)
+  }
+
   play_short_game(edit game, 6)
   game
 }
@@ -63,7 +69,7 @@ test "an edited notebook in which a duck is its own grandparent still gives line
   expect told(parting) == (none, "Pip Mabel Pip", "Wren")
 }
 
-// The rest is a slow model, in the ticket's own words.
+// The rest is a slow model, which follows README.md's rules for families word for word.
 fn model_birth(notebook: [Encounter], subject: Duck) -> Encounter? {
   notebook.first_where(entry => entry.ducklings.any(duckling => duckling.id == subject.id))
 }

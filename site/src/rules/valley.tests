@@ -1,6 +1,6 @@
 import ./fixtures {
-  after_idle_season, after_short_game, any_turn, any_turn_or_change, dancer, fixed_temperament_save,
-  initials_of, pair_named, ring_of, valley_of,
+  after_idle_season, after_short_game, any_turn, any_turn_or_change, dancer, initials_of,
+  pair_named, ring_of, save_before_changes, valley_of,
 }
 
 // A valley whose only two ducks have nested at home. Their ducklings' ids are 100 to 104.
@@ -194,7 +194,7 @@ test "any save that's accepted has seasons that count up, and ducks that can be 
 }
 
 test "a save from before changes still opens, and changing there and back leaves it as it was" {
-  var game = json.decode<Valley>(fixed_temperament_save)
+  var game = json.decode<Valley>(save_before_changes)
   expect game == after_short_game(seasons: 3)
   for chosen in [Temperament.smitten, :fussy, :choosy] {
     game.change_temperament(chosen)
@@ -202,7 +202,7 @@ test "a save from before changes still opens, and changing there and back leaves
     expect game.temperament == chosen
   }
 
-  expect json.encode(game).bytes == fixed_temperament_save
+  expect json.encode(game) == save_before_changes
 }
 
 test "there's no change while a clutch is waiting" {

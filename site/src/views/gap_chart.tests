@@ -2,7 +2,8 @@ import json
 import test_tabs { BrowserTab, css }
 import ../helpers { go_to_season, open_game }
 import ../rules/fixtures {
-  after_short_game, let_season_pass, older_save, pair_named, play_on, play_short_game, valley_of,
+  after_short_game, let_season_pass, pair_named, play_on, play_short_game, save_before_history,
+  valley_of,
 }
 import ../rules/valley { Valley }
 
@@ -67,8 +68,8 @@ test "the gap goes from 0 to 8 when a pond loses its only link" {
   expect tab.texts(css(".key span")) == ["2 allowed"] and tab.count(css(".completed")) == 0
 }
 
-test "an older save's chart has only the seasons that were recorded" {
-  var saved = json.decode<Valley>(older_save())
+test "the chart of a save with no history has only the seasons that were recorded" {
+  var saved = json.decode<Valley>(save_before_history)
   expect plotted(look_back_at(saved)) == ["4:3"]
   play_short_game(edit saved, 6)
   expect plotted(look_back_at(saved)) == ["4:3", "5:3", "6:4"]

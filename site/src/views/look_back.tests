@@ -5,7 +5,7 @@ import ../helpers {
   open_game, open_save,
 }
 import ../rules/fixtures {
-  after_short_game, follow_advice, limits, older_save, pair_named, play_on, valley_of,
+  after_short_game, follow_advice, limits, pair_named, play_on, save_before_history, valley_of,
 }
 import ../rules/valley { Valley }
 
@@ -188,9 +188,9 @@ test "no move can be made in the past, and the chosen ducks are there on leaving
   expect tab.is_enabled("Hatch their clutch")
 }
 
-test "an older save's look back begins with its ponds as saved, and says so" {
+test "the look back of a save with no history begins with its ponds as saved, and says so" {
   notice = "This history begins at the end of season 4. Earlier seasons weren’t recorded."
-  tab = open_save(older_save())
+  tab = open_save(save_before_history)
   tab.click("Look back")
   expect title(tab) == "End of season 4" and seasons_offered(tab) == ("4", "4")
   expect tab.texts(css(".trail")) == ["5", "18", "16", "9"]
@@ -223,7 +223,7 @@ test "looking back keeps up with a second tab, and starts afresh with its new va
 test "the latest season is shown if the chosen one is no longer in the save" {
   tab = open_game(after_short_game(seasons: each(2, 6)))
   tab.click("Look back")
-  tab.store(:local, "valley", older_save())
+  tab.store(:local, "valley", save_before_history)
   wait(200ms)
   expect title(tab) == "End of season 4" and tab.value(css("#past-season")) == "4"
 }

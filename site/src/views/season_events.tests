@@ -1,7 +1,7 @@
 import test_tabs { BrowserTab, css }
 import ../helpers { click_each, expect_refusal, go_to_season, open_game, open_save }
 import ../rules/fixtures {
-  after_short_game, let_season_pass, older_save, pair_named, play_on, valley_of,
+  after_short_game, let_season_pass, pair_named, play_on, save_before_history, valley_of,
 }
 
 with test_tabs
@@ -55,8 +55,8 @@ test "a season tells of its refusals, a broken link, and a clutch that was let g
   expect outcome(tab) == ["None of the clutch were kept."]
 }
 
-test "an older save's first season tells what's in the notebook, and guesses nothing" {
-  tab = open_save(older_save())
+test "the first season of a save with no history tells what's in the notebook, and guesses nothing" {
+  tab = open_save(save_before_history)
   tab.click("Look back")
   expect courtships(tab)[0] == "Moss and Juno hatched a clutch" and courtships(tab).size == 4
   expect outcome(tab) == []
