@@ -1,6 +1,6 @@
 import test_tabs { BrowserTab, css, open_tab, wait }
-import ./helpers { click_each, open_game }
-import ./rules/fixtures { after_short_game }
+import ./helpers { click_each, open_game, press_each }
+import ./rules/fixtures { after_short_game, valley_of }
 
 with test_tabs
 
@@ -50,4 +50,34 @@ test "the notebook stays open when another tab plays on, and gains its entry" {
   expect open_dialogs(tab) == ["Field notebook"]
   expect tab.texts(css("dialog .entries span, dialog .entries small"))[..2]
     == ["Wilf and Zia hatched a clutch", "Season 7, in Lily Mere"]
+}
+
+test "something has the focus after each way into and out of a dialog" {
+  set_time_limit(120s)
+  to_finale: List<Text> = ["Wren", "Basil", "Hatch their clutch", "Keep none", "Let them go"]
+  targets: List<Text> = each(
+    ["How to play", "escape"],
+    ["Notebook", "Put it away"],
+    ["New valley", "Stay here"],
+    ["New valley", "Start over"],
+    ["Wren", "Basil", "Hatch their clutch", "Keep none", "Cancel"],
+    [
+      "Wren",
+      "Basil",
+      "Hatch their clutch",
+      "Notebook",
+      "Replay: Wren and Basil hatched a clutch",
+      "Close",
+      "escape",
+    ],
+    to_finale + ["escape"],
+    to_finale + ["Try another valley", "Stay here"],
+    to_finale + ["Try another valley", "Start over"],
+    to_finale + ["escape", "See your ring", "Watch them swim"],
+    to_finale + ["escape", "See your ring", "Try another valley", "Start over"],
+  )
+
+  tab = open_game(valley_of(["bbbb", "bbbs", "bbbs", "bbss bbss", "bsss", "bsss", "ssss"]))
+  press_each(tab, targets)
+  expect tab.count(css("dialog")) == 0 and tab.count(css(":focus")) == 1
 }

@@ -38,6 +38,9 @@ pub fn valley_of(ponds: [Str], seed: u32 = 1, temperament: Temperament = :choosy
   Valley.with_ducks(seed, temperament, ring_of(ponds), 100)
 }
 
+// Pip lives in Willow Pool. Mabel, Otto and Wren live at home.
+pub const two_ponds = ["", "", "bbbbw", "bbbb bbss wsssw"]
+
 // The two eldest ducks at home nest and their clutch is let go, so only the visitors change a pond.
 pub fn let_season_pass(edit game: Valley) {
   [first, second, ..] = copy game.ring.ducks(:home) else panic("home needs two ducks")

@@ -1,9 +1,18 @@
 import test_tabs { BoundingBox, BrowserTab, css, wait }
 import ../art/cues { answer_radius, answer_spot }
-import ../helpers { click_each, go_to_season, map_color, open_game }
+import ../helpers { chosen_ducks, click_each, go_to_season, map_color, open_game }
 import ../rules/encounter { Encounter }
-import ../rules/fixtures { after_idle_season, after_short_game, dancer, valley_of }
+import ../rules/fixtures { after_idle_season, after_short_game, dancer, two_ponds, valley_of }
 import ../rules/valley { Valley }
+
+test "a duck is drawn in its own pond, and can be chosen there" with test_tabs {
+  tab = open_game(valley_of(two_ponds))
+  wait(3s)
+  expect map_color(tab, "#ducks", at(132.0, 252.0)).a == 255
+  expect map_color(tab, "#ducks", at(788.0, 252.0)).a == 0
+  helpers.click_map(tab, at(132.0, 252.0))
+  expect chosen_ducks(tab) == ["Pip"]
+}
 
 // Whether a red cross is beside the spot where a visitor lands, in one of the three northern ponds.
 fn shows_refusal(tab: BrowserTab, from: Place, to: Place) -> Bool {

@@ -1,8 +1,9 @@
 import json
-import test_tabs { css, wait }
-import ../helpers { expect_map, open_game, ribbons }
+import test_tabs { TestColor, css, wait }
+import ../art/point { at }
+import ../helpers { expect_map, map_color, open_game, ribbons }
 import ../rules/duck { Temperament }
-import ../rules/fixtures { follow_advice, limits, valley_of }
+import ../rules/fixtures { follow_advice, limits, two_ponds, valley_of }
 import ../rules/valley { Valley }
 
 with test_tabs
@@ -90,4 +91,12 @@ test "the map is right in every season of a game, for each temperament" {
     wait(400ms)
     expect_map(tab, saved.ring, allowed)
   }
+}
+
+test "the map is painted afresh when the window changes size" {
+  tab = open_game(valley_of(two_ponds))
+  tab.resize(516, 900, pixel_ratio: 2.0)
+  wait(500ms)
+  expect tab.attribute(css("#land"), "width") == "1000"
+  expect map_color(tab, "#land", at(500.0, 168.0)) == TestColor { r: 160, g: 216, b: 228, a: 255 }
 }
