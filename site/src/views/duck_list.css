@@ -22,7 +22,6 @@ button.duck { cursor: pointer; }
 button.duck:hover { border-color: var(--gold); }
 button.duck[aria-pressed="true"] { border-color: var(--gold); background: var(--chosen); box-shadow: inset 4px 0 var(--gold); }
 
-canvas { flex: none; width: var(--portrait, 2.75rem); aspect-ratio: 60 / 42; }
 .name { flex: none; width: 4.4rem; font-weight: 600; }
 .about { flex: 1; display: flex; align-items: center; justify-content: space-between; }
 .apart { font-weight: 700; }

@@ -1,17 +1,13 @@
 // A list of ducks, each with its routine.
-import browser
 import icons { Icon }
-import ../art/duck_art { Pose }
-import ../art/point { at }
-import ../art/shapes { Pen }
 import ../game
 import ../rules/advice { distance_to }
 import ../rules/duck { Duck }
 import ../rules/place { Place }
 import ../rules/ring { Pair, Ring }
-import ../rules/routine { in_words }
 import ./family
 import ./moves { Tiles }
+import ./portrait { Portrait }
 
 // Each duck is measured against the closest one in the `yardstick` pond, if there is one. `chosen`
 // is none in the past, where there's no choice to make.
@@ -84,17 +80,4 @@ view FamilyButton(subject: Duck) {
   >
     <Icon name={family.icon}/>
   </button>
-}
-
-pub view Portrait(sitter: Duck) {
-  <canvas
-    key={in_words(sitter.routine)}
-    aria-hidden="true"
-    on.mount={await shapes.keep_painted(element, pen => paint_portrait(pen, sitter))}
-  ></canvas>
-}
-
-fn paint_portrait(pen: Pen, sitter: Duck) {
-  shapes.start_picture(pen, 60.0, 42.0)
-  duck_art.draw(pen, sitter.routine, Pose { position: at(28.0, 37.0) })
 }

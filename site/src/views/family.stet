@@ -6,9 +6,9 @@ import ../rules/duck { Duck }
 import ../rules/encounter { Encounter }
 import ../rules/lineage { kin_of }
 import ../rules/ring { Pair }
-import ./duck_list { Portrait }
 import ./moves { Tiles }
 import ./parting { HowTheyParted }
+import ./portrait { Portrait }
 import ./score { Score }
 
 pub const icon = icons.git_fork

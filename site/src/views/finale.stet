@@ -6,8 +6,8 @@ import ../overlay
 import ../rules/parade { parade }
 import ../rules/place { Place }
 import ./courtship { Courtship }
-import ./duck_list { Portrait }
 import ./moves { Tiles }
+import ./portrait { Portrait }
 
 pub view Finale(on.close) {
   :parted(strangers) = game.current.ring.link(:east_end, game.current.temperament) else return

@@ -3,8 +3,8 @@ import ../rules/duck { Duck }
 import ../rules/encounter { Encounter }
 import ../rules/lineage { Kin, how_they_parted }
 import ../rules/ring { Pair }
-import ./duck_list { Portrait }
 import ./moves { Tiles }
+import ./portrait { Portrait }
 import ./score { Changes }
 
 pub view HowTheyParted(notebook: [Encounter], pair: Pair, on.open: Duck) {

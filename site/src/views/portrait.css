@@ -1,0 +1,1 @@
+canvas { flex: none; width: var(--portrait, 2.75rem); aspect-ratio: 60 / 42; }
