@@ -1,23 +1,17 @@
 // The dialog that starts a new game.
-import widgets/dialog
 import ../game
 import ../rules/duck { Temperament }
-import ./temperament_picker { TemperamentPicker }
+import ./temperament_dialog { TemperamentDialog }
 
 pub view NewValley(on.close) {
-  var chosen = game.current.temperament
-
-  <dialog.Dialog class="roomy" aria-label="A new valley" on.close={on.close()}>
-    <hgroup>
-      <h2>"A new valley"</h2>
-      <p>"This replaces your ponds and your notebook. How particular are the new ducks?"</p>
-    </hgroup>
-    <TemperamentPicker chosen={edit @chosen}/>
-    <footer>
-      <button on.click={on.close()}>"Stay here"</button>
-      <StartOver temperament={@chosen} on.start={on.close()}/>
-    </footer>
-  </dialog.Dialog>
+  <TemperamentDialog
+    title="A new valley"
+    detail="This replaces your ponds and your notebook. How particular are the new ducks?"
+    decline="Stay here"
+    on.close={on.close()}
+  >
+    view accept(chosen) { <StartOver temperament={chosen} on.start={on.close()}/> }
+  </TemperamentDialog>
 }
 
 // This is a view of its own so that a claim can name it as the only way to lose a notebook.
