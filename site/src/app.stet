@@ -4,7 +4,7 @@ import widgets/dialog
 import widgets/tooltips
 import ./game
 import ./looking_back
-import ./overlay
+import ./overlay { Overlay }
 import ./sound
 import ./views/change_temperament { ChangeTemperament }
 import ./views/coach { Coach }
@@ -81,16 +81,9 @@ view Page() {
     // A new valley, even from another tab, has a history of its own.
     if looking_back.is_on { <LookBack key={game.current.seed}/> } else { <Present/> }
   </main>
-  match overlay.showing {
-    some(:guide) => <Guide on.close={overlay.close()}/>
-    some(:notebook) => <Notebook on.close={overlay.close()}/>
-    some(:new_valley) => <NewValley on.close={overlay.close()}/>
-    some(:change_temperament) => <ChangeTemperament on.close={overlay.close()}/>
-    some(:finale) => <Finale on.close={overlay.close()}/>
-    none => {}
+  for open in overlay.open key open.layer() {
+    <OpenDialog open={open} on.close={overlay.close(open.layer())}/>
   }
-  <ReplayDialog/>
-  <FamilyDialog/>
   <tooltips.Tooltips/>
   <dialog.ConfirmDialog/>
   <Reminder/>
@@ -117,6 +110,18 @@ view Present() {
     <Coach/>
     if game.current.nest is some(nest) { <NestPanel nest={nest}/> } else { <PondPanel/> }
   </aside>
+}
+
+view OpenDialog(open: Overlay, on.close) {
+  match open {
+    :guide => <Guide on.close={on.close()}/>
+    :notebook => <Notebook on.close={on.close()}/>
+    :new_valley => <NewValley on.close={on.close()}/>
+    :change_temperament => <ChangeTemperament on.close={on.close()}/>
+    :finale => <Finale on.close={on.close()}/>
+    :replay(shown) => <ReplayDialog replay={shown} on.close={on.close()}/>
+    :family(entries, topic) => <FamilyDialog notebook={entries} first={topic} on.close={on.close()}/>
+  }
 }
 
 view Tool(label: Str, icon: icons.Drawing, on.press, ...button) {

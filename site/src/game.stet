@@ -158,7 +158,7 @@ fn start_next_season() {
 // The button that was just pressed is about to go, so the focus moves to the top of the panel.
 fn start_next_step() {
   forget_choices()
-  if overlay.showing is none {
+  if overlay.open.is_empty() {
     Window.focus("step-title")
   } else {
     overlay.focus_on_close("step-title")
@@ -168,8 +168,8 @@ fn start_next_step() {
 // Another tab has played on, so what was chosen or celebrated here may no longer be there.
 fn catch_up() {
   forget_choices()
-  if overlay.showing == :change_temperament { focus_on_any_clutch() }
-  if overlay.showing is some(:finale | :change_temperament) { overlay.close() }
+  if overlay.open.first() is some(:change_temperament) { focus_on_any_clutch() }
+  if overlay.open.first() is some(:finale | :change_temperament) { overlay.close(:bottom) }
 }
 
 fn forget_choices() {

@@ -1,6 +1,7 @@
 // A dialog about where ducks came from. Each relative opens in turn, and "Back" retraces the way.
 import icons { Icon }
 import widgets/dialog
+import ../overlay { Topic }
 import ../rules/comparison { line_up }
 import ../rules/duck { Duck }
 import ../rules/encounter { Encounter }
@@ -13,28 +14,7 @@ import ./score { Score }
 
 pub const icon = icons.git_fork
 
-pub type Topic = family(Duck) | parting(Pair)
-
-// It keeps its own notebook, since another tab may start a new valley while it's open.
-var notebook = List<Encounter>()
-var trail = List<Topic>()
-
-pub live is_open = not @trail.is_empty()
-
-pub fn show(source: [Encounter], topic: Topic) {
-  @notebook = source
-  @trail = [topic]
-}
-
-fn go_on_to(relative: Duck) {
-  @trail.push(:family(relative))
-  Window.focus("family-title")
-}
-
-fn go_back() {
-  _ = @trail.pop()
-  Window.focus("family-title")
-}
+pub fn show(notebook: [Encounter], topic: Topic) { overlay.show(:family(notebook, topic)) }
 
 fn title_of(topic: Topic) -> Text {
   match topic {
@@ -43,26 +23,38 @@ fn title_of(topic: Topic) -> Text {
   }
 }
 
-pub view FamilyDialog() {
-  topic = @trail.last() else return
+pub view FamilyDialog(notebook: [Encounter], first: Topic, on.close) {
+  // The relatives that have been opened since the first topic, with the latest last.
+  var trail = List<Duck>()
+  live topic: Topic = if @trail.last() is some(relative) { :family(relative) } else { first }
 
-  <dialog.Dialog class="roomy kinship" aria-label={title_of(topic)} on.close={@trail = []}>
+  fn go_on_to(relative: Duck) {
+    @trail.push(relative)
+    Window.focus("family-title")
+  }
+
+  fn go_back() {
+    _ = @trail.pop()
+    Window.focus("family-title")
+  }
+
+  <dialog.Dialog class="roomy kinship" aria-label={title_of(@topic)} on.close={on.close()}>
     <header>
-      <h2 id="family-title" tabindex="-1" autofocus>{title_of(topic)}</h2>
-      if @trail.size > 1 {
+      <h2 id="family-title" tabindex="-1" autofocus>{title_of(@topic)}</h2>
+      if not @trail.is_empty() {
         <button class="small" on.click={go_back()}><Icon name={icons.arrow_left}/>"Back"</button>
       }
-      <button class="small" on.click={@trail = []}>"Close"</button>
+      <button class="small" on.click={on.close()}>"Close"</button>
     </header>
-    match topic {
-      :family(subject) => <Family subject={subject}/>
-      :parting(pair) => <HowTheyParted notebook={@notebook} pair={pair} on.open={go_on_to(value)}/>
+    match @topic {
+      :family(subject) => <Family notebook={notebook} subject={subject} on.open={go_on_to(value)}/>
+      :parting(pair) => <HowTheyParted notebook={notebook} pair={pair} on.open={go_on_to(value)}/>
     }
   </dialog.Dialog>
 }
 
-view Family(subject: Duck) {
-  live birth = kin_of(@notebook, subject).birth
+view Family(notebook: [Encounter], subject: Duck, on.open: Duck) {
+  live birth = kin_of(notebook, subject).birth
 
   <div class="subject">
     <Portrait sitter={subject}/>
@@ -81,13 +73,13 @@ view Family(subject: Duck) {
   if @birth is some(entry) {
     <ul class="parents" aria-label="Parents">
       for at, parent in [entry.pair.first, entry.pair.second] key at {
-        <Parent parent={parent} duckling={subject}/>
+        <Parent parent={parent} duckling={subject} on.open={on.open(parent)}/>
       }
     </ul>
   }
 }
 
-view Parent(parent: Duck, duckling: Duck) {
+view Parent(parent: Duck, duckling: Duck, on.open) {
   <li>
     <div class="who">
       <Portrait sitter={parent}/>
@@ -95,7 +87,7 @@ view Parent(parent: Duck, duckling: Duck) {
         <strong>{parent.differences(duckling).with_noun("difference", "differences")}</strong>
         " from {parent.name()}"
       </p>
-      <button class="small" on.click={go_on_to(parent)}>
+      <button class="small" on.click={on.open()}>
         <Icon name={icon}/>"{parent.name()}’s family"
       </button>
     </div>

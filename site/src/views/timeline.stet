@@ -1,7 +1,6 @@
 // Goes through the seasons: by dragging, a step at a time, or by letting them play.
 import icons { Icon }
-import ./family
-import ./replay
+import ../overlay
 
 const season_length = 1500ms
 
@@ -12,9 +11,12 @@ pub fn moment(season: Int) -> Text {
 pub view Timeline(first: Int, last: Int, season: Int, on.go: Int) {
   var is_playing = false
 
+  // The seasons wait for these, or the button that opened one would be gone when it closes. The
+  // other dialogs open from the header, which stays.
+  live is_held = overlay.open.any(dialog => dialog is :replay(_) | :family(_, _))
+
   task play_on {
-    // It waits for a dialog, or the button that opened that would be gone when it closes.
-    run while @is_playing and not replay.is_open and not family.is_open
+    run while @is_playing and not @is_held
     restart on season
 
     await sleep(season_length)
