@@ -135,13 +135,7 @@ pub action release() {
 pub fn change_temperament(chosen: Temperament) {
   if chosen == @current.temperament { return }
   play(:change(chosen))
-  forget_choices()
-  focus_on_any_clutch()
-}
-
-// A clutch from another tab turns "Change" off, so its dialog can't give the focus back to it.
-fn focus_on_any_clutch() {
-  if @current.nest is not none { overlay.focus_on_close("step-title") }
+  catch_up()
 }
 
 pub fn start_over(temperament: Temperament) {
@@ -155,21 +149,16 @@ fn start_next_season() {
   start_next_step()
 }
 
-// The button that was just pressed is about to go, so the focus moves to the top of the panel.
 fn start_next_step() {
   forget_choices()
-  if overlay.open.is_empty() {
-    Window.focus("step-title")
-  } else {
-    overlay.focus_on_close("step-title")
-  }
+  overlay.focus_next_step()
 }
 
-// Another tab has played on, so what was chosen or celebrated here may no longer be there.
+// Another tab has played on, or the temperament has changed, so what was chosen or celebrated here
+// may no longer be there.
 fn catch_up() {
   forget_choices()
-  if overlay.open.first() is some(:change_temperament) { focus_on_any_clutch() }
-  if overlay.open.first() is some(:finale | :change_temperament) { overlay.close(:bottom) }
+  overlay.close_outdated(has_clutch: @current.nest is not none)
 }
 
 fn forget_choices() {

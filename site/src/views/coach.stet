@@ -2,6 +2,7 @@
 import ../game
 import ../overlay
 import ../rules/advice { Advice }
+import ./step_title
 
 pub view Coach() {
   live nursery = game.next_move.route()?.0
@@ -29,7 +30,7 @@ pub view Coach() {
           class="small"
           on.click={
             game.choose_pond(pond)
-            Window.focus("step-title")
+            step_title.focus()
           }
         >
           "Go to {pond.title}"

@@ -6,13 +6,12 @@ import ../rules/forecast { consequences }
 import ../rules/place { Place }
 import ./duck_list { DuckList, Parents }
 import ./moves { Legend }
+import ./step_title { StepTitle }
 
 pub view NestPanel(nest: Encounter) {
   <section class="step">
     <header>
-      <h2 id="step-title" tabindex="-1">
-        "{nest.pair.first.name()} and {nest.pair.second.name()}’s clutch"
-      </h2>
+      <StepTitle>"{nest.pair.first.name()} and {nest.pair.second.name()}’s clutch"</StepTitle>
       <Legend/>
     </header>
     <div class="destinations" role="group" aria-label="Where the brood goes">

@@ -6,12 +6,13 @@ import ./duck_list { DuckList }
 import ./guide { SeasonSteps }
 import ./moves { Legend }
 import ./notebook { RecentVisits }
+import ./step_title { StepTitle }
 
 pub view PondPanel() {
   live residents = game.current.ring.ducks(game.pond)
 
   <section class="step">
-    <header><h2 id="step-title" tabindex="-1">{game.pond.title}</h2><Legend/></header>
+    <header><StepTitle>{game.pond.title}</StepTitle><Legend/></header>
     if @residents.is_empty() {
       <p class="muted">
         "Nobody lives here yet. Hatch a clutch in a neighboring pond, and send a brood."
