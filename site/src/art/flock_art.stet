@@ -1,11 +1,7 @@
-// Draws the parts of the map that move.
+// Draws the ducks on the map.
 import browser
-import ../rules/encounter { Encounter }
-import ./cues { answer_radius, answer_spot }
 import ./duck_art { Pose }
 import ./flock { Sprite }
-import ./layout
-import ./marks
 import ./shapes { Pen, oval, stroke }
 
 pub fn draw_sprite(pen: Pen, sprite: Sprite, time: F64) {
@@ -33,16 +29,4 @@ pub fn draw_sprite(pen: Pen, sprite: Sprite, time: F64) {
 pub fn draw_halo(pen: Pen, sprite: Sprite) {
   oval(pen, sprite.position, 32.0 * sprite.size, 11.0 * sprite.size, "rgb(255 240 170 / 0.85)")
   stroke(pen, "#e0a416", 2.5)
-}
-
-// Shows over a visitor whether it was welcome.
-pub fn draw_answer(pen: Pen, visit: Encounter, sprites: [Sprite]) {
-  visitor = sprites.first_where(sprite => sprite.duck == visit.pair.first) else return
-  if layout.pond_at(visitor.position) != visit.to { return }
-  spot = answer_spot(visit)
-  if visit.is_refusal() {
-    marks.cross(pen, spot, answer_radius)
-  } else {
-    marks.heart(pen, spot, answer_radius)
-  }
 }

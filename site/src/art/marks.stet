@@ -1,4 +1,4 @@
-// The two signs that say how a courtship went.
+// Draws a heart and a cross, for the courtship's stage and for the answers on the map.
 import browser
 import ./point { Point }
 import ./shapes { Pen, fill, line, oval }

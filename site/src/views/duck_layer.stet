@@ -1,11 +1,13 @@
 // The canvas that lies over the land, on which the ducks swim and fly.
 import browser
-import ../art/cues { Round }
+import ../art/answers
 import ../art/flock { Sprite }
 import ../art/flock_art
 import ../art/layout
 import ../art/point { Point, at }
+import ../art/resident_cues
 import ../art/shapes { Pen }
+import ../art/visit_cues { Round }
 import ../game
 import ../rules/duck { Duck, Temperament }
 import ../rules/place { Place }
@@ -26,7 +28,7 @@ live visits = game.current.last_visits()
 task act_out_visits {
   restart on @season
 
-  for round in cues.in_rounds(@visits) {
+  for round in visit_cues.in_rounds(@visits) {
     @visiting = :waiting
     await sleep(2s)
     @visiting = :flying(round)
@@ -94,13 +96,13 @@ fn animate(canvas: HTMLCanvasElement, draw: fn(Pen, F64, F64)) {
 }
 
 fn draw_frame(pen: Pen, time: F64, seconds: F64) {
-  var cast = cues.for_valley(game.current, game.next_move == :complete, time)
+  var cast = resident_cues.for_valley(game.current, game.next_move == :complete, time)
   if @visiting is not :over {
-    cues.make_way(edit cast, game.current.ring, @visits)
-    cues.keep_visitors(edit cast, @visits)
+    visit_cues.make_way(edit cast, game.current.ring, @visits)
+    visit_cues.keep_visitors(edit cast, @visits)
   }
 
-  if @visiting is :flying(round) | :courting(round) { cues.send_visitors(edit cast, round) }
+  if @visiting is :flying(round) | :courting(round) { visit_cues.send_visitors(edit cast, round) }
   flock.advance(edit @sprites, cast, seconds)
 
   shapes.start_picture(pen, layout.width, layout.height)
@@ -113,7 +115,7 @@ fn draw_frame(pen: Pen, time: F64, seconds: F64) {
   }
 
   if @visiting is :courting(round) {
-    for visit in round.visits { flock_art.draw_answer(pen, visit, @sprites) }
+    for visit in round.visits { answers.draw_answer(pen, visit, @sprites) }
   }
 }
 
@@ -128,7 +130,7 @@ pub view PastDuckLayer(ponds: Ring, temperament: Temperament, season: Int, on.ch
     has_jumped = @drawn != season and @drawn != season - 1
     if has_jumped { @swimmers = [] }
     @drawn = season
-    cast = cues.for_ponds(ponds, @is_complete, time)
+    cast = resident_cues.for_ponds(ponds, @is_complete, time)
     flock.advance(edit @swimmers, cast, if has_jumped { long_enough } else { seconds })
 
     shapes.start_picture(pen, layout.width, layout.height)

@@ -1,5 +1,5 @@
 import test_tabs { BoundingBox, BrowserTab, css, wait }
-import ../art/cues { answer_radius, answer_spot }
+import ../art/answers { answer_radius, answer_spot }
 import ../helpers { chosen_ducks, click_each, go_to_season, map_color, open_game }
 import ../rules/encounter { Encounter }
 import ../rules/fixtures { after_idle_season, after_short_game, dancer, two_ponds, valley_of }
@@ -138,7 +138,7 @@ const full_ponds = ["bbbb bbbb bbbb bbbb bbbb"; 7]
 // A scroll bar leaves 305 of a window's 320. The panel moves beside the map at 961.
 const widths = [305, 320, 340, 360, 390, 430, 500, 564, 720, 960, 961, 1366, 1920]
 
-test "on all 14 routes, a visitor's mark is in sight at any width" with test_tabs {
+test "on all 14 routes, a visitor's answer is in sight at any width" with test_tabs {
   set_time_limit(120s)
   var watched = List<Encounter>(), seed: u32 = 0
   while watched.size < 14 {
