@@ -120,7 +120,11 @@ view OpenDialog(open: Overlay, on.close) {
     :change_temperament => <ChangeTemperament on.close={on.close()}/>
     :finale => <Finale on.close={on.close()}/>
     :replay(shown) => <ReplayDialog replay={shown} on.close={on.close()}/>
-    :family(entries, topic) => <FamilyDialog notebook={entries} first={topic} on.close={on.close()}/>
+    :family(entries, topic) => <FamilyDialog
+      notebook={entries}
+      first={topic}
+      on.close={on.close()}
+    />
   }
 }
 

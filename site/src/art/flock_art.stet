@@ -1,10 +1,20 @@
 // Draws the ducks on the map.
 import browser
+import ../rules/duck { Duck }
 import ./duck_art { Pose }
 import ./flock { Sprite }
+import ./layout
 import ./shapes { Pen, oval, stroke }
 
-pub fn draw_sprite(pen: Pen, sprite: Sprite, time: F64) {
+pub fn draw_flock(pen: Pen, sprites: [Sprite], chosen: [Duck], time: F64) {
+  shapes.start_picture(pen, layout.width, layout.height)
+  for sprite in sprites {
+    if chosen.has(sprite.duck) { draw_halo(pen, sprite) }
+    draw_sprite(pen, sprite, time)
+  }
+}
+
+fn draw_sprite(pen: Pen, sprite: Sprite, time: F64) {
   Sprite { duck, position, size, facing, altitude, opacity } = sprite
   beat = time + F64(duck.id) * 0.37
   is_flying = altitude > 4.0
@@ -26,7 +36,7 @@ pub fn draw_sprite(pen: Pen, sprite: Sprite, time: F64) {
 }
 
 // Marks a duck that the player has chosen.
-pub fn draw_halo(pen: Pen, sprite: Sprite) {
+fn draw_halo(pen: Pen, sprite: Sprite) {
   oval(pen, sprite.position, 32.0 * sprite.size, 11.0 * sprite.size, "rgb(255 240 170 / 0.85)")
   stroke(pen, "#e0a416", 2.5)
 }

@@ -14,11 +14,12 @@ const duckling_size = 0.56
 // Each duck of a pond keeps near a spot of its own, so that none hides another.
 const berths = [(-40.0, -16.0), (42.0, -16.0), (-72.0, 20.0), (72.0, 20.0), (0.0, 34.0)]
 
-pub fn for_ponds(ponds: Ring, is_complete: Bool, time: F64) -> List<Cue> {
+// The ducks of the two ends either keep to their own bays, or file past each other.
+pub fn for_ponds(ponds: Ring, are_ends_passing: Bool, time: F64) -> List<Cue> {
   var cues = List<Cue>()
   for pond in Place.all {
     for rank, resident in ponds.ducks(pond) {
-      is_passing = is_complete and pond is :west_end | :east_end
+      is_passing = are_ends_passing and pond is :west_end | :east_end
       position = if is_passing {
         passing(pond, rank, time)
       } else {
@@ -32,8 +33,8 @@ pub fn for_ponds(ponds: Ring, is_complete: Bool, time: F64) -> List<Cue> {
   cues
 }
 
-pub fn for_valley(game: Valley, is_complete: Bool, time: F64) -> List<Cue> {
-  var cues = for_ponds(game.ring, is_complete, time)
+pub fn for_valley(game: Valley, are_ends_passing: Bool, time: F64) -> List<Cue> {
+  var cues = for_ponds(game.ring, are_ends_passing, time)
   if game.nest is some(nest) {
     for rank, duckling in nest.ducklings {
       cues.push(Cue { duck: duckling, position: in_file(nest.to, rank, time), size: duckling_size })
@@ -49,7 +50,7 @@ fn idling(pond: Place, rank: Int, swimmer: Duck, time: F64) -> Point {
   center(pond).moved(x + 15.0 * (0.45 * time + phase).sin(), y + 4.0 * (0.3 * time + phase).cos())
 }
 
-// Once the ring is complete, the two ends share their lake, and file past each other in the strait.
+// The two ends share their lake, and each has a lane of its own through the strait.
 fn passing(end: Place, rank: Int, time: F64) -> Point {
   (phase, lane) = if end == :west_end { (pi, -12.0) } else { (0.0, 29.0) }
   strait.moved(125.0 * (0.3 * time + phase).cos() + 56.0 * F64(rank - 2), lane)

@@ -11,7 +11,7 @@ fn overlap(one: Cue, other: Cue) -> Bool {
 
 test "a visitor lands on the water, and neither lands nor waits on any other duck" (
   seed: u32,
-  is_complete: Bool,
+  are_ends_passing: Bool,
   seconds: u16,
 ) {
   var game = after_idle_season(["bbbb bbbb bbbb bbbb bbbb"; 7], seed: seed)
@@ -23,7 +23,7 @@ test "a visitor lands on the water, and neither lands nor waits on any other duc
   game.court(nursery, Pair { first, second })
 
   for round in in_rounds(visits) {
-    var cast = for_valley(game, is_complete, F64(seconds))
+    var cast = for_valley(game, are_ends_passing, F64(seconds))
     make_way(edit cast, game.ring, visits)
     keep_visitors(edit cast, visits)
     for is_landed in [false, true] {

@@ -1,20 +1,16 @@
-// The canvas that lies over the land, on which the ducks swim and fly.
-import browser
+// The ducks on the map, as they are now or as they were in an earlier season.
 import ../art/answers
 import ../art/flock { Sprite }
 import ../art/flock_art
-import ../art/layout
-import ../art/point { Point, at }
+import ../art/point { Point }
 import ../art/resident_cues
 import ../art/shapes { Pen }
 import ../art/visit_cues { Round }
 import ../game
-import ../rules/duck { Duck, Temperament }
+import ../rules/duck { Temperament }
 import ../rules/place { Place }
 import ../rules/ring { Ring }
-
-// Every journey across the map is over in this many seconds.
-const long_enough = 60.0
+import ./duck_canvas { DuckCanvas, long_enough }
 
 // A season's visits are decided as it ends, and then each round of them is acted out in stages.
 type Visiting = waiting | flying(Round) | courting(Round) | over
@@ -40,29 +36,13 @@ task act_out_visits {
   @visiting = :over
 }
 
-// Whatever a click here does can also be done with the signposts and the list of ducks.
 pub view DuckLayer() {
-  <canvas
-    id="ducks"
-    role="presentation"
-    on.mount={await animate(element, draw_frame)}
-    on.click={click_map(event)}
-  ></canvas>
+  <DuckCanvas draw={draw_present} takes_click={choose_duck_at} on.choose={game.choose_pond(value)}/>
 }
 
-fn spot_of(event: PointerEvent) -> Point {
-  scale = layout.width / event.width
-  at(event.x * scale, event.y * scale)
-}
-
-fn click_map(event: PointerEvent) {
-  spot = spot_of(event)
-  if flock.duck_at(@sprites, spot) is some(clicked) and choose_duck(clicked) { return }
-  if layout.pond_at(spot, margin: 12.0) is some(pond) { game.choose_pond(pond) }
-}
-
-// Returns false if this duck can't be chosen just now.
-fn choose_duck(clicked: Duck) -> Bool {
+// Returns false if there's no duck there, or it can't be chosen just now.
+fn choose_duck_at(spot: Point) -> Bool {
+  clicked = flock.duck_at(@sprites, spot) else return false
   if game.current.nest is some(nest) {
     if not nest.ducklings.has(clicked) { return false }
     game.toggle_duckling(clicked)
@@ -77,26 +57,10 @@ fn choose_duck(clicked: Duck) -> Bool {
   true
 }
 
-// Calls `draw` for each frame, with the time and how many seconds have gone by since the last one.
-fn animate(canvas: HTMLCanvasElement, draw: fn(Pen, F64, F64)) {
-  pen = canvas.get_context("2d") else return
-  var last_time = await Window.next_frame() / 1000.0
-  loop {
-    time = await Window.next_frame() / 1000.0
-
-    // For someone who wants less motion, the clock stands still and every journey is over at once.
-    if Window.matches_media("(prefers-reduced-motion: reduce)") {
-      draw(pen, 0.0, long_enough)
-    } else {
-      draw(pen, time, time - last_time)
-    }
-
-    last_time = time
-  }
-}
-
-fn draw_frame(pen: Pen, time: F64, seconds: F64) {
-  var cast = resident_cues.for_valley(game.current, game.next_move == :complete, time)
+fn draw_present(pen: Pen, time: F64, seconds: F64) {
+  // A change can complete a ring before it's won, and until it is, the ends keep to their bays.
+  is_complete_and_won = game.next_move == :complete
+  var cast = resident_cues.for_valley(game.current, are_ends_passing: is_complete_and_won, time)
   if @visiting is not :over {
     visit_cues.make_way(edit cast, game.current.ring, @visits)
     visit_cues.keep_visitors(edit cast, @visits)
@@ -105,15 +69,7 @@ fn draw_frame(pen: Pen, time: F64, seconds: F64) {
   if @visiting is :flying(round) | :courting(round) { visit_cues.send_visitors(edit cast, round) }
   flock.advance(edit @sprites, cast, seconds)
 
-  shapes.start_picture(pen, layout.width, layout.height)
-  for sprite in @sprites {
-    if game.suitors.has(sprite.duck) or game.brood.has(sprite.duck) {
-      flock_art.draw_halo(pen, sprite)
-    }
-
-    flock_art.draw_sprite(pen, sprite, time)
-  }
-
+  flock_art.draw_flock(pen, @sprites, game.suitors + game.brood, time)
   if @visiting is :courting(round) {
     for visit in round.visits { answers.draw_answer(pen, visit, @sprites) }
   }
@@ -122,7 +78,8 @@ fn draw_frame(pen: Pen, time: F64, seconds: F64) {
 // The ducks of an earlier season. They come and go as one season follows another, but after any
 // other jump in time they're simply there.
 pub view PastDuckLayer(ponds: Ring, temperament: Temperament, season: Int, on.choose: Place) {
-  live is_complete = ponds.is_complete(temperament)
+  // This is the end of a season, when a ring that's complete has been judged and so won.
+  live are_ends_passing = ponds.is_complete(temperament)
   var swimmers = List<Sprite>()
   var drawn: Int? = none
 
@@ -130,17 +87,10 @@ pub view PastDuckLayer(ponds: Ring, temperament: Temperament, season: Int, on.ch
     has_jumped = @drawn != season and @drawn != season - 1
     if has_jumped { @swimmers = [] }
     @drawn = season
-    cast = resident_cues.for_ponds(ponds, @is_complete, time)
+    cast = resident_cues.for_ponds(ponds, @are_ends_passing, time)
     flock.advance(edit @swimmers, cast, if has_jumped { long_enough } else { seconds })
-
-    shapes.start_picture(pen, layout.width, layout.height)
-    for swimmer in @swimmers { flock_art.draw_sprite(pen, swimmer, time) }
+    flock_art.draw_flock(pen, @swimmers, [], time)
   }
 
-  <canvas
-    id="ducks"
-    role="presentation"
-    on.mount={await animate(element, draw_past)}
-    on.click={if layout.pond_at(spot_of(event), margin: 12.0) is some(pond) { on.choose(pond) }}
-  ></canvas>
+  <DuckCanvas draw={draw_past} takes_click={_ => false} on.choose={on.choose(value)}/>
 }

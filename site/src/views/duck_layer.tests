@@ -1,6 +1,8 @@
 import test_tabs { BoundingBox, BrowserTab, css, wait }
 import ../art/answers { answer_radius, answer_spot }
-import ../helpers { chosen_ducks, click_each, go_to_season, map_color, open_game }
+import ../art/layout
+import ../art/point { at }
+import ../helpers { chosen_ducks, click_each, click_map, go_to_season, map_color, open_game }
 import ../rules/encounter { Encounter }
 import ../rules/fixtures { after_idle_season, after_short_game, dancer, two_ponds, valley_of }
 import ../rules/valley { Valley }
@@ -10,7 +12,7 @@ test "a duck is drawn in its own pond, and can be chosen there" with test_tabs {
   wait(3s)
   expect map_color(tab, "#ducks", at(132.0, 252.0)).a == 255
   expect map_color(tab, "#ducks", at(788.0, 252.0)).a == 0
-  helpers.click_map(tab, at(132.0, 252.0))
+  click_map(tab, at(132.0, 252.0))
   expect chosen_ducks(tab) == ["Pip"]
 }
 

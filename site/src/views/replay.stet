@@ -7,7 +7,13 @@ import ../rules/ring { Pair }
 import ./courtship { Courtship }
 
 pub fn show(title: Str, caption: Str, pair: Pair, temperament: Temperament) {
-  overlay.show(:replay(Replay { title, caption, pair, temperament, notebook: game.current.notebook }))
+  overlay.show(:replay(Replay {
+    title,
+    caption,
+    pair,
+    temperament,
+    notebook: game.current.notebook,
+  }))
 }
 
 pub view ReplayDialog(replay: Replay, on.close) {

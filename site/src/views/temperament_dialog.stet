@@ -11,14 +11,24 @@ table description(temperament: Temperament) -> Str {
 }
 
 // `decline` is the label of the way out. `accept` draws the button that acts on the choice.
-pub view TemperamentDialog(title: Str, detail: Str, decline: Str, accept: view(Temperament), on.close) {
+pub view TemperamentDialog(
+  title: Str,
+  detail: Str,
+  decline: Str,
+  accept: view(Temperament),
+  on.close,
+) {
   var chosen = game.current.temperament
 
   <dialog.Dialog class="roomy" aria-label={title} on.close={on.close()}>
     <hgroup><h2>{title}</h2><p>{detail}</p></hgroup>
     <div class="temperaments">
       for temperament in Temperament.all {
-        <button class="plain" aria-pressed={temperament == @chosen} on.click={@chosen = temperament}>
+        <button
+          class="plain"
+          aria-pressed={temperament == @chosen}
+          on.click={@chosen = temperament}
+        >
           <strong>{temperament.name}</strong>
           <span>"Up to {temperament.allowed.with_noun("difference", "differences")}"</span>
           <small>{description(temperament)}</small>
