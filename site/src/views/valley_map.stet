@@ -4,7 +4,7 @@ import icons { Icon }
 import ../art/layout
 import ../art/point { Point }
 import ../art/scenery
-import ../art/shapes
+import ../art/shapes { Pen }
 import ../art/trails
 import ../rules/duck { Temperament }
 import ../rules/place { Place }
@@ -21,24 +21,21 @@ pub view ValleyMap(
 ) {
   live links = ponds.links(temperament)
   live ribbons = @links.map(link => (link is :linked(_), link is :parted(_)))
-  var is_wiped = false
 
-  // The land takes a while to paint, so it's only done again when it would look different, or when
-  // the browser has wiped it in resetting its graphics.
+  // The land takes a while to paint, so it's kept as a still picture until it would look different.
   fn paint_land(canvas: HTMLCanvasElement) {
-    pen = canvas.get_context("2d") else return
-    canvas.on_contextrestored(_ => @is_wiped = true)
+    if canvas.get_context("2d") is none { return }
     loop {
-      painted = (shapes.pixel_width(canvas), @ribbons)
-      @is_wiped = false
-      shapes.start_picture(pen, layout.width, layout.height)
-      scenery.draw_ground(pen)
-      for pond in Place.all { trails.draw(pen, pond, @links[Int(pond)]) }
-      scenery.draw_landmarks(pen)
-      while not @is_wiped and painted == (shapes.pixel_width(canvas), @ribbons) {
-        _ = await Window.next_frame()
-      }
+      await race(
+        () => await shapes.keep_painted(canvas, pen => draw_land(pen, @links)),
+        () => await until_land_changes(canvas),
+      )
     }
+  }
+
+  fn until_land_changes(canvas: HTMLCanvasElement) {
+    painted = (shapes.pixel_width(canvas), @ribbons)
+    while painted == (shapes.pixel_width(canvas), @ribbons) { _ = await Window.next_frame() }
   }
 
   <div class="map">
@@ -56,6 +53,13 @@ pub view ValleyMap(
       <LinkBadge ponds={ponds} temperament={temperament} pond={pond} link={@links[Int(pond)]}/>
     }
   </div>
+}
+
+fn draw_land(pen: Pen, links: [Link]) {
+  shapes.start_picture(pen, layout.width, layout.height)
+  scenery.draw_ground(pen)
+  for pond in Place.all { trails.draw(pen, pond, links[Int(pond)]) }
+  scenery.draw_landmarks(pen)
 }
 
 // Centers its children on a point of the map.
