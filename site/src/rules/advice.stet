@@ -1,7 +1,7 @@
 // Works out what the player might do next. Nothing here limits what they may do.
 import ./duck { Duck, Temperament, will_pair }
 import ./place { Place }
-import ./ring { Ring, closest_pair }
+import ./ring { Ring }
 
 pub type Advice =
   | settle(from: Place, to: Place)
@@ -110,18 +110,4 @@ pub fn can_breed(ducks: [Duck], temperament: Temperament) -> Bool {
   }
 
   ducks.any(first => ducks.any(second => first != second and will_pair(first, second, temperament)))
-}
-
-// The furthest pond that's settled on the other side of the mountain. Home has no other side.
-pub fn far_tip(ponds: Ring, place: Place) -> Place? {
-  settled = Place.all.filter(pond => not ponds.ducks(pond).is_empty())
-  match try place.side {
-    :west => settled.last()
-    :east => settled.first()
-  }
-}
-
-// How many differences there are between a duck and the closest one in a pond.
-pub fn distance_to(ponds: Ring, place: Place, outsider: Duck) -> Int? {
-  closest_pair([outsider], ponds.ducks(place))?.differences()
 }

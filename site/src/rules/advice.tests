@@ -1,4 +1,4 @@
-import ./fixtures { completed_valley, dancer, ring_of }
+import ./fixtures { completed_valley, ring_of }
 
 fn advice_for(ponds: [Str], has_won: Bool = false) -> Advice {
   advise(ring_of(ponds), :choosy, 1, has_won)
@@ -35,13 +35,6 @@ test "a ring that has never won must last the season, and that takes a pair" {
   (home, advised) = each(("bbbb bsss", Advice.allow_more(:easygoing)), ("bbbb sssss", Advice.stuck))
   ponds = ["bbss", "bbbb", "bbbb", home, "bbbb", "bbbb", "wwbb"]
   expect advice_for(ponds) == advised and advice_for(ponds, has_won: true) == :complete
-}
-
-test "ducks are measured against the furthest settled pond on the other side" {
-  ponds = ring_of(["", "ssss sssw", twins, twins])
-  expect far_tip(ponds, :alder_tarn) == :reed_marsh and far_tip(ponds, :west_end) == :home
-  expect far_tip(ponds, :home) is none
-  expect distance_to(ponds, :reed_marsh, dancer(9, "wwww")) == 3
 }
 
 test "following the advice completes the ring" (seed: u32, temperament: Temperament) {

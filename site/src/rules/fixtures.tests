@@ -1,10 +1,11 @@
 import random { Rng }
-import ./advice { advise, distance_to, far_tip }
+import ./advice { advise }
 import ./duck { Duck, Temperament }
 import ./place { Place }
 import ./ring { Pair, Ring }
-import ./valley { Turn, Valley }
 import ./routine { Move }
+import ./valley { Turn, Valley }
+import ./yardstick { distance_to, far_tip }
 
 // Reads a routine from its moves' initials, such as "bbws".
 pub fn moves(initials: Str) -> List<Move> {

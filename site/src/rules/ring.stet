@@ -36,6 +36,9 @@ pub fn Ring.new() -> Ring { Ring { ponds: List.filled(Place.all.size, List<Duck>
 
 pub fn Ring.ducks(self, place: Place) -> [Duck] { @ponds[Int(place)] }
 
+// The ponds that have ducks, from west to east.
+pub fn Ring.settled(self) -> List<Place> { Place.all.filter(pond => not @ducks(pond).is_empty()) }
+
 // A save is checked against these as it's read, and that can't run `every pond: Place`.
 pub spec fn Ring.has_distinct_ids(self) -> Bool {
   every one in Place.all {

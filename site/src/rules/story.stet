@@ -17,7 +17,7 @@ pub fn gap_of(ponds: Ring) -> Gap? {
       }
   }
 
-  settled = Place.all.filter(pond => not ponds.ducks(pond).is_empty())
+  settled = ponds.settled()
   (west, east) = (try settled.first(), try settled.last())
   if west == east { return none }
   Gap { west, east, pair: try closest_pair(ponds.ducks(west), ponds.ducks(east)) }

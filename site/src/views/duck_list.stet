@@ -1,10 +1,10 @@
 // A list of ducks, each with its routine.
 import icons { Icon }
 import ../game
-import ../rules/advice { distance_to }
 import ../rules/duck { Duck }
 import ../rules/place { Place }
 import ../rules/ring { Pair, Ring }
+import ../rules/yardstick { distance_to }
 import ./family
 import ./moves { Tiles }
 import ./portrait { Portrait }

@@ -6,7 +6,7 @@ import ../rules/ring { Ring }
 
 pub view Goals(ponds: Ring, temperament: Temperament) {
   live links = ponds.links(temperament)
-  live settled = Place.all.count(pond => not ponds.ducks(pond).is_empty())
+  live settled = ponds.settled().size
   live chain = @links[..Int(Place.east_end)].map(link => link is :linked(_))
   live linked = @chain.count(is_linked => is_linked)
   live ends = @links[Int(Place.east_end)]

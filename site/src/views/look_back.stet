@@ -2,9 +2,9 @@
 import icons { Icon }
 import ../game
 import ../looking_back
-import ../rules/advice { far_tip }
 import ../rules/place { Place }
 import ../rules/ring { Ring }
+import ../rules/yardstick { far_tip }
 import ./duck_layer { PastDuckLayer }
 import ./duck_list { DuckList }
 import ./gap_chart { GapChart }

@@ -1,9 +1,9 @@
 // A clutch has hatched, and the player chooses a brood from it and a pond for that brood.
 import ../game
-import ../rules/advice { far_tip }
 import ../rules/encounter { Encounter }
 import ../rules/forecast { consequences }
 import ../rules/place { Place }
+import ../rules/yardstick { far_tip }
 import ./duck_list { DuckList, Parents }
 import ./moves { Legend }
 import ./step_title { StepTitle }

@@ -1,6 +1,6 @@
 // The open pond, where the player chooses two ducks to introduce.
 import ../game
-import ../rules/advice { far_tip }
+import ../rules/yardstick { far_tip }
 import ./courtship { Courtship }
 import ./duck_list { DuckList }
 import ./guide { SeasonSteps }
