@@ -13,12 +13,22 @@ pub fn consequences(game: Valley, brood: [Duck], destination: Place) -> List<Tex
 
   for pond in Place.all {
     both = "{pond.title} and {pond.next().title}"
-    match (game.ring.link(pond, game.temperament), after.link(pond, game.temperament)) {
-      (:unsettled | :parted(_), :linked(_)) => sentences.push("This links {both}.")
-      (:unsettled | :linked(_), :parted(_)) if pond == :east_end =>
-        sentences.push("This makes the two ends strangers, unless a visitor undoes it.")
-      (:unsettled | :linked(_), :parted(_)) => sentences.push("This leaves {both} with no link.")
-      else => {}
+    (link, next_link) = (game.ring.link(pond, game.temperament), after.link(pond, game.temperament))
+    change = link.change_to(next_link)
+
+    // The look back says nothing of this, on purpose, since no link was broken. But a player who's
+    // about to settle an empty pond needs to hear that its neighbors will refuse the brood.
+    meet_as_strangers = link is :unsettled and next_link is :parted(_)
+    if change == :made {
+      sentences.push("This links {both}.")
+    } else if change == :broken or meet_as_strangers {
+      sentences.push(
+        if pond == :east_end {
+          "This makes the two ends strangers, unless a visitor undoes it."
+        } else {
+          "This leaves {both} with no link."
+        }
+      )
     }
   }
 

@@ -16,3 +16,9 @@ test "parting the two ends is told as good news" {
   expect consequences(game, [dancer(8, "bbbb"), dancer(9, "bbbs")], :east_end)
     == ["This makes the two ends strangers, unless a visitor undoes it."]
 }
+
+test "the forecast warns of a brood that would settle an empty pond as strangers" {
+  game = valley_of(["", "", "", "bbbb"])
+  expect consequences(game, [dancer(8, "ssss"), dancer(9, "ssss")], :alder_tarn)
+    == ["This leaves Home Pond and Alder Tarn with no link."]
+}

@@ -25,6 +25,17 @@ pub fn Link.closest(self) -> Pair? {
   }
 }
 
+pub type LinkChange = made | broken
+
+// Only a link that held can be broken, so two ponds that meet as strangers are no change.
+pub fn Link.change_to(self, later: Link) -> LinkChange? {
+  match (self, later) {
+    (:unsettled | :parted(_), :linked(_)) => :made
+    (:linked(_), :unsettled | :parted(_)) => :broken
+    else => none
+  }
+}
+
 // A pond's ducks are in the order that they came, with the eldest first.
 pub type Ring { ponds: List<List<Duck>> }
   claim @ponds.size == Place.all.size

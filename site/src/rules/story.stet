@@ -1,7 +1,7 @@
 // What a season changed, and how far apart it left the two ends of the chain.
 import ./duck { Duck, Temperament }
 import ./place { Place }
-import ./ring { Pair, Ring, closest_pair, hold_willing_pair, is_closest }
+import ./ring { LinkChange, Pair, Ring, closest_pair, hold_willing_pair, is_closest }
 
 // The closest two ducks of the outermost settled ponds.
 pub data Gap { west: Place, east: Place, pair: Pair }
@@ -41,8 +41,6 @@ pub fn flown_off(before: Ring, after: Ring, pond: Place) -> List<Duck> {
   before.ducks(pond).filter(resident => not after.ducks(pond).has(resident))
 }
 
-pub type LinkChange = made | broken
-
 // What became of the link from a pond to the next one. Each time has its own temperament.
 pub fn link_change(
   before: Ring,
@@ -55,9 +53,5 @@ pub fn link_change(
   spec holds = hold_willing_pair(after.ducks(pond), after.ducks(pond.next()), now)
   claim (result == :made) == (holds and not held) and (result == :broken) == (held and not holds)
 
-  match (before.link(pond, was), after.link(pond, now)) {
-    (:unsettled | :parted(_), :linked(_)) => :made
-    (:linked(_), :unsettled | :parted(_)) => :broken
-    else => none
-  }
+  before.link(pond, was).change_to(after.link(pond, now))
 }
