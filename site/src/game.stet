@@ -20,6 +20,9 @@ pub live is_save_unreadable = @saved.is_unreadable
 pub live next_move =
   advise(@current.ring, @current.temperament, @current.season, @current.has_won())
 
+pub live must_last_the_season =
+  advice.must_last_the_season(@current.ring, @current.temperament, @current.has_won())
+
 // The pond that's open, and up to two of its ducks.
 pub var pond = Place.home
 pub var suitors = List<Duck>()

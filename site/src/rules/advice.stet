@@ -8,7 +8,8 @@ pub type Advice =
   | mend(from: Place, to: Place)
   | part_ends(Place)
   | restock(from: Place, to: Place, barren: Place)
-  | last_the_season(nursery: Place)
+  // The ring only needs a season to pass, so any clutch will do.
+  | nest_anywhere(nursery: Place)
   | complete
   | allow_more(Temperament)
   | stuck
@@ -26,7 +27,7 @@ const steps: List<(Place, Place)> = [
 pub fn advise(ponds: Ring, temperament: Temperament, season: Int, has_won: Bool) -> Advice {
   spec is_done = has_won and ponds.is_complete(temperament)
   claim (result == :complete) == is_done
-  claim (result is :last_the_season(_))
+  claim (result is :nest_anywhere(_))
     == (not has_won and ponds.is_complete(temperament) and has_a_pair(ponds, temperament))
 
   // The player is told to give up exactly when there's a ring to finish, and no temperament gives
@@ -43,11 +44,12 @@ pub fn advise(ponds: Ring, temperament: Temperament, season: Int, has_won: Bool)
     can_breed(ponds.ducks(from), temperament) and from.can_send_to(to)
   }
 
-  need = greatest_need(ponds, temperament, season)
-  if need == :complete and has_won { return need }
+  if has_won and ponds.is_complete(temperament) { return :complete }
   breeding = nurseries(ponds, temperament)
   westmost = breeding.first() else return rescue(ponds)
-  (nursery, _) = need.route() else return :last_the_season(westmost)
+  if must_last_the_season(ponds, temperament, has_won) { return :nest_anywhere(westmost) }
+  need = greatest_need(ponds, temperament, season)
+  (nursery, _) = need.route() else panic("each need is met by a brood")
   if breeding.has(nursery) { return need }
 
   // A pond with no willing pair can't send a brood until another pond has restocked it.
@@ -55,6 +57,12 @@ pub fn advise(ponds: Ring, temperament: Temperament, season: Int, has_won: Bool)
     breeding.min_by(pond => (Int(pond) - Int(nursery)).abs()) else panic("some pond has a pair")
   step = if Int(source) < Int(nursery) { 1 } else { -1 }
   :restock(source, Place.all[Int(source) + step], nursery)
+}
+
+// A ring is only won at a season's end, and a change of temperament can complete it sooner. This
+// holds whatever the advice is, since there may be no pair to end the season with.
+pub fn must_last_the_season(ponds: Ring, temperament: Temperament, has_won: Bool) -> Bool {
+  not has_won and ponds.is_complete(temperament)
 }
 
 spec fn has_a_pair(ponds: Ring, temperament: Temperament) -> Bool {
@@ -78,8 +86,8 @@ fn rescue(ponds: Ring) -> Advice {
   :allow_more(least)
 }
 
+// What a ring that isn't complete needs most.
 fn greatest_need(ponds: Ring, temperament: Temperament, season: Int) -> Advice {
-  if ponds.is_complete(temperament) { return :complete }
   for (inner, outer) in steps {
     if ponds.ducks(outer).is_empty() { return :settle(inner, outer) }
   }
@@ -96,7 +104,7 @@ fn greatest_need(ponds: Ring, temperament: Temperament, season: Int) -> Advice {
 pub fn Advice.route(self) -> (Place, Place)? {
   match self {
     :settle(from, to) | :mend(from, to) | :restock(from, to, _) => (from, to)
-    :part_ends(pond) | :last_the_season(pond) => (pond, pond)
+    :part_ends(pond) | :nest_anywhere(pond) => (pond, pond)
     :complete | :allow_more(_) | :stuck => none
   }
 }

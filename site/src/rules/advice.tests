@@ -30,7 +30,7 @@ test "a valley with no pair is told the least number that would give any pond on
 
 test "a ring that has never won must last the season, and that takes a pair" {
   expect advice_for(["bbss", twins, twins, twins, twins, twins, "wwbb"])
-    == :last_the_season(:reed_marsh)
+    == :nest_anywhere(:reed_marsh)
 
   (home, advised) = each(("bbbb bsss", Advice.allow_more(:easygoing)), ("bbbb sssss", Advice.stuck))
   ponds = ["bbss", "bbbb", "bbbb", home, "bbbb", "bbbb", "wwbb"]

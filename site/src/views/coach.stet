@@ -6,8 +6,6 @@ import ./step_title
 
 pub view Coach() {
   live nursery = game.next_move.route()?.0
-  live is_yet_to_last =
-    not game.current.has_won() and game.current.ring.is_complete(game.current.temperament)
 
   <div class="coach">
     if game.current.nest is not none {
@@ -17,7 +15,7 @@ pub view Coach() {
       </p>
     } else {
       <p role="status">
-        if @is_yet_to_last {
+        if game.must_last_the_season {
           "All three goals are met, but the ring must last the season. "
         }
         {wording(game.next_move, game.current.season)}
@@ -52,7 +50,7 @@ fn wording(next_move: Advice, season: Int) -> Text {
     :part_ends(end) => "The two ends still know each other. Pair the oddest ducks in {end.title}, and keep their brood there."
     :restock(from, to, barren) =>
       "No two ducks in {barren.title} will pair. Send a brood from {from.title} to {to.title}."
-    :last_the_season(pond) => "Pair two ducks in {pond.title}, and see what the visitors do."
+    :nest_anywhere(pond) => "Pair two ducks in {pond.title}, and see what the visitors do."
     :complete => "The ring is complete. Every neighbor is willing, and the two ends are strangers."
     :allow_more(least) => "No pond holds a willing pair. Use “Change” to allow more differences: {least.allowed} would do."
     :stuck => "No pond holds a willing pair, so no more ducklings can hatch. Try a new valley."
