@@ -51,27 +51,6 @@ h2 { font-family: var(--font-heading); }
   [aria-pressed="true"] * { forced-color-adjust: none; background: none !important; color: inherit !important; }
 }
 
-/* The reminder. A short window may have no place that's clear, so a tap goes through all but its ×. */
-.toasts { --toasts-inset: auto auto 1rem 1rem; }
-.toasts, .toast { pointer-events: none; }
-.toast-dismiss { pointer-events: auto; }
-
-/* game.remind has to give it a button, which would do no more than the × does. */
-.toast button:not(.toast-dismiss) { display: none; }
-
-/* It's about the panel, and would only be in the way of a dialog. */
-dialog .toast { display: none; }
-
-/* With the panel below the map, it lies over the advice between them, or as near as the window allows. */
-@media (max-width: 60rem) {
-  .toasts {
-    --toasts-inset: clamp(0.5rem, var(--advice-top), 100dvh - 5rem) 0 auto;
-    width: min(100% - 1rem, 44rem);
-    max-width: none;
-    margin-inline: auto;
-  }
-}
-
 dialog { background: var(--sheet); }
 dialog.roomy { width: 40rem; }
 dialog.kinship { width: 44rem; padding-top: 0; scroll-padding-top: 6rem; }

@@ -1,13 +1,13 @@
 // The game that's being played, and what the player has chosen in it so far this season.
 import storage
 import widgets/dialog
-import widgets/toasts
 import ./overlay
 import ./rules/advice { advise }
 import ./rules/duck { Duck, Temperament, will_pair }
 import ./rules/place { Place }
 import ./rules/ring { Pair }
 import ./rules/valley { Turn, Valley, largest_brood }
+import ./views/reminder
 
 // Everyone starts in the same valley.
 const first_seed = 1
@@ -49,21 +49,13 @@ fn suggested_destination() -> Place {
   nursery.destinations().first_where(place => @current.ring.ducks(place).is_empty()) else nursery
 }
 
-// Says why a choice can't be made. A toast with a button goes when its action is stopped, so each
-// reminder takes the place of the last.
-pub action remind(text: Text) {
-  restart if running
-
-  _ = await toasts.show_with_button(text, "OK", duration: 5s)
-}
-
 // Opens a pond, or while there's a nest, makes it the brood's destination.
 pub fn choose_pond(place: Place) {
   if @current.nest is some(nest) {
     if nest.to.can_send_to(place) {
       @chosen_destination = place
     } else {
-      remind("{place.title} is too far for a brood from {nest.to.title}.")
+      reminder.show("{place.title} is too far for a brood from {nest.to.title}.")
     }
 
     return
@@ -106,7 +98,7 @@ pub fn toggle_duckling(duckling: Duck) {
   } else if @brood.size < largest_brood {
     @brood.push(duckling)
   } else {
-    remind("A brood has at most {largest_brood} ducklings. Put one back first.")
+    reminder.show("A brood has at most {largest_brood} ducklings. Put one back first.")
   }
 }
 
@@ -168,5 +160,5 @@ fn forget_choices() {
   @suitors = []
   @brood = []
   @chosen_destination = none
-  remind.stop()
+  reminder.dismiss()
 }

@@ -1,6 +1,7 @@
 // Whether the page shows the past in place of the game, and which season. What's chosen in the game
 // stays as it is.
 import ./game
+import ./views/reminder
 
 pub var is_on = false
 var chosen = 0
@@ -34,7 +35,7 @@ pub fn go_to(wanted: Int) { @chosen = wanted }
 pub fn start() {
   @is_on = true
   @chosen = @past.last_season()
-  game.remind.stop()
+  reminder.dismiss()
   Window.focus("past-season")
 }
 

@@ -2,12 +2,13 @@
 import ../game
 import ../overlay
 import ../rules/advice { Advice }
+import ./reminder
 import ./step_title
 
 pub view Coach() {
   live nursery = game.next_move.route()?.0
 
-  <div class="coach">
+  <div id={reminder.anchor} class="coach">
     if game.current.nest is not none {
       <p role="status">
         "Ducklings mix their parents’ routines, and some slip up. Favor those that differ most from "
