@@ -28,8 +28,10 @@ fn Valley.end_season(edit self, kept: [Size], pond: Place) {
     and ending.brood(@notebook) == old @brood(kept)
   claim @past_temperaments().last() == @temperament
 
-  // A method can only be called while the valley's claims hold, so these come before it changes.
-  var past = @history(), rng = @luck()
+  // The history only leads to the ponds again once it has this season's ending. No method can be
+  // called until then, since each relies on that, so these come first.
+  if @recorded is none { @recorded = @history() }
+  var rng = @luck()
   (settlers, occasion) = (@brood(kept), @occasion())
 
   @ring.admit(pond, settlers)
@@ -55,9 +57,9 @@ fn Valley.end_season(edit self, kept: [Size], pond: Place) {
       == five_youngest((old @ring).ducks(place) + ending.newcomers(@notebook, place))
   }
 
+  edit past = @recorded else panic("a history was begun above")
   past.endings.push(ending)
   proof history.still_accounts_for(old @history(), old @notebook, old @ring, past, @notebook, @ring)
-  @recorded = past
 }
 
 // However a season ends, its visitors fly, and only then is the ring judged.
