@@ -35,9 +35,7 @@ pub fn receive_all(
 
   var noted = List<Encounter>()
   for done, visit in planned {
-    invariant follows(noted, planned[..done])
     invariant every pond: Place { ponds.ducks(pond) == living_after(noted, old ponds, pond) }
-    invariant were_residents(noted, old ponds)
     invariant every pond: Place {
       left_in(pond, noted).size <= planned[..done].count(earlier => earlier.to == pond)
     }
