@@ -13,12 +13,13 @@ pub fn consequences(game: Valley, brood: [Duck], destination: Place) -> List<Tex
 
   for pond in Place.all {
     both = "{pond.title} and {pond.next().title}"
-    (link, next_link) = (game.ring.link(pond, game.temperament), after.link(pond, game.temperament))
-    change = link.change_to(next_link)
+    (link, link_after) =
+      (game.ring.link(pond, game.temperament), after.link(pond, game.temperament))
+    change = link.change_to(link_after)
 
     // The look back says nothing of this, on purpose, since no link was broken. But a player who's
     // about to settle an empty pond needs to hear that its neighbors will refuse the brood.
-    meet_as_strangers = link is :unsettled and next_link is :parted(_)
+    meet_as_strangers = link is :unsettled and link_after is :parted(_)
     if change == :made {
       sentences.push("This links {both}.")
     } else if change == :broken or meet_as_strangers {
